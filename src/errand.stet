@@ -1,0 +1,52 @@
+// The rules of one errand: waiting, being passed, and the favors that passes use up.
+import ./routes { Turn }
+import ./timetable { Timetable }
+import ./traders { Trader }
+
+pub type Errand {
+  pub readonly turn: Turn = 0,
+  // Everybody who has received you, in order. The seller isn't here at first, since starting in her
+  // canoe isn't a favor.
+  pub readonly favors: List<Trader> = [],
+}
+  // Nobody does two favors.
+  claim every trader in @favors { @favors.count(each => each == trader) == 1 }
+
+pub type Refusal = not_alongside | no_favor_left
+
+pub fn Errand.new() -> Errand { Errand {} }
+
+// Returns whose canoe you're in.
+pub fn Errand.carrier(self) -> Trader { @favors.last() else :seller }
+
+pub fn Errand.has_favor(self, trader: Trader) -> Bool { not @favors.has(trader) }
+
+pub fn Errand.wait_until(edit self, turn: Turn) {
+  require turn >= @turn
+  claim identical(self, Errand { ..old self, turn })
+
+  @turn = turn
+}
+
+// Returns why a pass wouldn't work on this turn, or none if it would.
+pub fn Errand.refusal(self, timetable: Timetable, receiver: Trader) -> Refusal? {
+  if not @has_favor(receiver) { return :no_favor_left }
+  if not timetable.are_side_by_side(@carrier(), receiver, @turn) { return :not_alongside }
+  none
+}
+
+// Hands you to the receiver, which takes the turn.
+pub fn Errand.pass(edit self, timetable: Timetable, receiver: Trader) {
+  spec from = timetable.position(old @carrier(), old @turn)
+  spec to = timetable.position(receiver, old @turn)
+  claim succeeds == (from.is_beside(to) and not (old @favors).has(receiver))
+  claim if succeeds {
+    @carrier() == receiver and @favors == old @favors + [receiver] and @turn == old @turn + 1
+  }
+
+  claim if fails { identical(self, old self) }
+
+  if @refusal(timetable, receiver) is some(reason) { fail reason }
+  @favors.push(receiver)
+  @turn += 1
+}
