@@ -1,4 +1,5 @@
 // The rules of one errand: waiting, being passed, and the favors that passes use up.
+import ./loaf { Loaf }
 import ./routes { Turn }
 import ./timetable { Timetable }
 import ./traders { Trader }
@@ -8,6 +9,8 @@ pub type Errand {
   // Everybody who has received you, in order. The seller isn't here at first, since starting in her
   // canoe isn't a favor.
   pub readonly favors: List<Trader> = [],
+  // After delivery, this is the loaf that was paid for.
+  pub readonly loaf: Loaf = Loaf {},
 }
   // Nobody does two favors.
   claim every trader in @favors { @favors.count(each => each == trader) == 1 }
@@ -20,6 +23,15 @@ pub fn Errand.new() -> Errand { Errand {} }
 pub fn Errand.carrier(self) -> Trader { @favors.last() else :seller }
 
 pub fn Errand.has_favor(self, trader: Trader) -> Bool { not @favors.has(trader) }
+
+pub fn Errand.is_change(self) -> Bool { @favors.has(:customer) }
+
+pub fn Errand.is_home(self) -> Bool { @is_change() and @carrier() == :seller }
+
+// Returns who you're trying to reach.
+pub fn Errand.destination(self) -> Trader {
+  if @is_change() { :seller } else { :customer }
+}
 
 pub fn Errand.wait_until(edit self, turn: Turn) {
   require turn >= @turn
@@ -45,8 +57,14 @@ pub fn Errand.pass(edit self, timetable: Timetable, receiver: Trader) {
   }
 
   claim if fails { identical(self, old self) }
+  claim if succeeds { @is_change() == (old @is_change() or receiver == :customer) }
+  claim if succeeds { @is_home() == (old @is_change() and receiver == :seller) }
+
+  // Nothing on the way home changes what you're worth.
+  claim if old @is_change() { identical(@loaf, old @loaf) }
 
   if @refusal(timetable, receiver) is some(reason) { fail reason }
+  if not @is_change() { @loaf.ride_with(receiver) }
   @favors.push(receiver)
   @turn += 1
 }

@@ -32,3 +32,25 @@ test "a boat that helped on the way out won't help on the way home" {
   errand.pass(timetable, :customer)
   expect errand.pass(timetable, :nets) fails :no_favor_left
 }
+
+test "cargo marks the loaf on the way out, and leaves the change alone" {
+  timetable = moorings(["ST", "FZ"])
+  var errand = Errand.new()
+  errand.pass(timetable, :school)
+  expect not errand.is_change() and errand.destination() == :customer
+
+  errand.pass(timetable, :customer)
+  expect errand.is_change() and errand.destination() == :seller and not errand.is_home()
+
+  errand.pass(timetable, :fish)
+  errand.pass(timetable, :seller)
+  expect errand.is_home() and errand.loaf.price() == 1350
+}
+
+test "a loaf that's handed back isn't home, and has used the seller's favor" {
+  timetable = moorings(["SK"])
+  var errand = Errand.new()
+  errand.pass(timetable, :nets)
+  errand.pass(timetable, :seller)
+  expect not errand.is_home() and not errand.has_favor(:seller)
+}
