@@ -1,0 +1,41 @@
+import ./puzzle
+
+test "each boat is drawn where it is, with its favor and its next move" {
+  dealt = puzzle.deal(1)
+  var errand = Errand.new()
+  for handoff in dealt.best.handoffs {
+    errand.wait_until(handoff.turn)
+    errand.pass(dealt.timetable, handoff.receiver)
+    rows = draw(dealt.timetable, errand, :plain)
+    expect rows.size == 15 and rows.all(row => row.size == 72)
+
+    for trader in Trader.all {
+      here = dealt.timetable.position(trader, errand.turn)
+      next = dealt.timetable.position(trader, errand.turn + 1)
+      letter = if errand.favors.has(trader) { trader.letter.lower_ascii() } else { trader.letter }
+      arrow = match (Int(next.x - here.x), Int(next.y - here.y)) {
+        (1, 0) => ">"
+        (-1, 0) => "<"
+        (0, 1) => "v"
+        (0, -1) => "^"
+        else => "."
+      }
+
+      shown = rows[here.y][2 * here.x..2 * here.x + 2]
+      expect shown == if trader == handoff.receiver { "@{arrow}" } else { "{letter}{arrow}" }
+    }
+  }
+}
+
+test "color adds only the eight standard colors, and ends with each line" {
+  timetable = puzzle.deal(1).timetable
+  plain = draw(timetable, Errand.new(), :plain)
+  for y, row in draw(timetable, Errand.new(), :colored) {
+    var text = row.strip_suffix("\u{1b}[0m").map(rest => "{rest}") else panic("color leaks")
+    for ink in 0..8 {
+      for paper in 0..8 { text = text.replace("\u{1b}[3{ink};4{paper}m", "") }
+    }
+
+    expect text == plain[y]
+  }
+}
