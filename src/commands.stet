@@ -1,0 +1,46 @@
+// Reads what the player types.
+import ./traders { Trader }
+
+// A verb can be shortened to its first letter, which means the first verb here that starts with it.
+pub table Verb | takes_boat: Bool | usage: Str     | meaning: Str {
+  pass         | true             | "pass F"       | "get handed to boat F (just `pass` if only one can take you)"
+  wait         | true             | "wait, wait F" | "wait one turn (or press Enter), or until F is alongside"
+  next         | false            | "next"         | "wait until any boat with a favor is alongside"
+  map          | false            | "map"          | "show the map again, with its key"
+  help         | false            | "help"         | "show this list"
+  quit         | false            | "quit"         | "stop being bread"
+}
+
+pub data Command { verb: Verb, boat: Trader? = none }
+
+pub table Mistake | message: Str {
+  unknown_verb    | "Bread can't do that. `help` lists what it can."
+  unknown_boat    | "There's no such boat. Name one by its letter, its trader or its cargo."
+  extra_words     | "That command goes on a line by itself."
+}
+
+const filler_words: List<Text> = ["to", "for", "the"]
+
+pub fn parse(line: Str) -> Command {
+  lower = line.lower_ascii()
+  words = lower.words().list()
+  first = words.first() else return Command { verb: :wait }
+  verb = find_verb(first) else fail Mistake.unknown_verb
+  if words.size == 1 { return Command { verb } }
+  if not verb.takes_boat { fail Mistake.extra_words }
+
+  names = words[1..].filter(word => not filler_words.has(word))
+  matches = Trader.all.filter(trader => names.all(name => answers_to(trader, name)))
+  [boat] = matches else fail Mistake.unknown_boat
+  Command { verb, boat }
+}
+
+fn find_verb(word: Str) -> Verb? {
+  if word == "?" { return :help }
+  Verb.all.first_where(verb => verb.name == word or verb.name[..1] == word)
+}
+
+fn answers_to(trader: Trader, word: Str) -> Bool {
+  names = "{trader.letter} {trader.name} {trader.called} {trader.trade}".lower_ascii()
+  names.words().has(word)
+}

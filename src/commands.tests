@@ -1,0 +1,20 @@
+test "an empty line waits a turn" {
+  expect parse(each("", "  ", "w", "wait", " WAIT ")) == Command { verb: :wait }
+}
+
+test "a boat answers to its letter, its trader and its cargo" {
+  line = each("p f", "PASS F", "pass folake", "pass to the smoked fish", "p\tfish ")
+  expect parse(line) == Command { verb: :pass, boat: :fish }
+}
+
+test "every boat can be named" {
+  trader = each(Trader.all)
+  name = each("{trader.letter}", "{trader.called}", "{trader.trade}")
+  expect parse("wait for {name}") == Command { verb: :wait, boat: trader }
+}
+
+test "a line that could mean several things, or nothing, is refused" {
+  expect parse(each("swim", "pas f", "é")) fails :unknown_verb
+  expect parse(each("pass x", "pass canoe", "pass f k", "pass to", "wait 3")) fails :unknown_boat
+  expect parse("quit f") fails :extra_words
+}
