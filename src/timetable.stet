@@ -23,3 +23,13 @@ pub fn Timetable.next_meeting(self, one: Trader, other: Trader, start: Turn) -> 
 
   @route(one).next_meeting(@route(other), start)
 }
+
+pub data Meeting { trader: Trader, turn: Turn }
+
+// Returns this trader's next meeting with each of the others, if there's one, soonest first.
+pub fn Timetable.meetings(self, trader: Trader, start: Turn) -> List<Meeting> {
+  Trader.all
+    .filter_map(other => @next_meeting(trader, other, start)
+      .map(turn => Meeting { trader: other, turn }))
+    .sorted_by(meeting => meeting.turn)
+}

@@ -1,0 +1,128 @@
+// One sitting of the game. It takes a line from the player, and returns the lines to print.
+import unicode/wrapping
+import ./commands { Command, Verb }
+import ./errand { Errand }
+import ./map { Palette }
+import ./narrator
+import ./planner
+import ./puzzle { Puzzle }
+import ./reports
+import ./routes { Turn }
+import ./timetable { Meeting }
+import ./traders { Trader }
+
+const text_width = 78.0
+
+pub type Game {
+  puzzle: Puzzle,
+  palette: Palette,
+  errand: Errand = Errand.new(),
+  has_quit: Bool = false,
+}
+
+pub fn Game.new(take puzzle: Puzzle, palette: Palette) -> Game { Game { puzzle, palette } }
+
+pub fn Game.is_over(self) -> Bool { @has_quit or @errand.is_home() }
+
+pub fn Game.opening(self) -> List<Text> {
+  @scene(narrator.opening()) + ["Type `next` to wait for a boat, or `help` for all the commands."]
+}
+
+pub fn Game.respond(edit self, line: Str) -> List<Text> {
+  command = commands.parse(line) catch mistake { return paragraph(mistake.message) }
+  match command.verb {
+    :pass => @pass(command.boat)
+    :wait => if command.boat is some(boat) {
+      @wait_for(boat)
+    } else {
+      @wait_until(@errand.turn + 1)
+    }
+    :next => @wait_for_anybody()
+    :map => @scene(map.key())
+    :help =>
+      Verb.all.map(verb => "  {verb.usage.pad_end(14)}{verb.meaning}") + paragraph(help_notes)
+    :quit => {
+      @has_quit = true
+      paragraph("You stop. It makes no visible difference.")
+    }
+  }
+}
+
+const help_notes: Str = "A command can be just its first letter, as in `p f`. Boats are alongside when their squares share an edge. A pass takes a turn, and uses up the receiver's favor for the whole errand, there and back. Looking is free."
+
+fn paragraph(text: Str) -> List<Text> {
+  wrapping.at_spaces(text, text_width, word => F64(word.char_count()))
+}
+
+// Shows the map, what has just happened, and what can happen next.
+fn Game.scene(self, narration: Str) -> List<Text> {
+  timetable = @puzzle.timetable
+  outlook = if @errand.is_home() {
+    paragraph(narrator.ending(@errand, @puzzle.best.end))
+  } else if planner.is_stranded(timetable, @errand) {
+    reports.prospects(timetable, @errand) + paragraph(narrator.stranding(@errand))
+  } else {
+    reports.prospects(timetable, @errand)
+  }
+
+  var lines: List<Text> = [""]
+  lines.append(map.draw(timetable, @errand, @palette))
+  lines.push(reports.status(@errand))
+  lines + paragraph(narration) + outlook
+}
+
+// Returns the next meeting, from `start` on, with each boat that could take you.
+fn Game.offers(self, start: Turn) -> List<Meeting> {
+  meetings = @puzzle.timetable.meetings(@errand.carrier(), start)
+  meetings.filter(meeting => @errand.has_favor(meeting.trader))
+}
+
+fn Game.pass(edit self, named: Trader?) -> List<Text> {
+  if named is some(receiver) { return @pass_to(receiver) }
+  match @offers(@errand.turn).filter(offer => offer.turn == @errand.turn) {
+    [] => paragraph("No boat with a favor is alongside. `next` waits for one.")
+    [only] => @pass_to(only.trader)
+    else => paragraph("More than one boat could take you. Say which.")
+  }
+}
+
+fn Game.pass_to(edit self, receiver: Trader) -> List<Text> {
+  before = @errand
+  @errand.pass(@puzzle.timetable, receiver) catch refusal {
+    if receiver == before.carrier() { return already_aboard(receiver) }
+    return paragraph(match refusal {
+      :no_favor_left => "{receiver.called} has done you one favor already, and has work to do."
+      :not_alongside => "{receiver.called} isn't alongside, and nobody here throws food or money."
+    })
+  }
+
+  @scene(narrator.handoff(before, @errand))
+}
+
+fn already_aboard(trader: Trader) -> List<Text> {
+  paragraph("You are with {trader.called} already.")
+}
+
+fn Game.wait_until(edit self, turn: Turn) -> List<Text> {
+  turns = turn - @errand.turn
+  @errand.wait_until(turn)
+  @scene(narrator.waited(turns, @errand))
+}
+
+fn Game.wait_for(edit self, trader: Trader) -> List<Text> {
+  carrier = @errand.carrier()
+  if trader == carrier { return already_aboard(trader) }
+  turn = @puzzle.timetable.next_meeting(carrier, trader, @errand.turn) else return paragraph(
+    "{trader.called} won't be coming alongside {carrier.called}. You'd go stale."
+  )
+
+  if turn == @errand.turn { return paragraph("{trader.called} is alongside now.") }
+  @wait_until(turn)
+}
+
+fn Game.wait_for_anybody(edit self) -> List<Text> {
+  offer = @offers(@errand.turn + 1).first()
+    else return paragraph("No boat with a favor is coming, however long you wait.")
+
+  @wait_until(offer.turn)
+}
