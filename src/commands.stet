@@ -6,6 +6,8 @@ pub table Verb | takes_boat: Bool | usage: Str     | meaning: Str {
   pass         | true             | "pass F"       | "get handed to boat F (just `pass` if only one can take you)"
   wait         | true             | "wait, wait F" | "wait one turn (or press Enter), or until F is alongside"
   next         | false            | "next"         | "wait until any boat with a favor is alongside"
+  boats        | false            | "boats"        | "list the traders, their cargo and who they meet"
+  route        | true             | "route F"      | "show where F goes and when (just `route` for your boat)"
   map          | false            | "map"          | "show the map again, with its key"
   help         | false            | "help"         | "show this list"
   quit         | false            | "quit"         | "stop being bread"

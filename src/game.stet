@@ -25,7 +25,8 @@ pub fn Game.new(take puzzle: Puzzle, palette: Palette) -> Game { Game { puzzle, 
 pub fn Game.is_over(self) -> Bool { @has_quit or @errand.is_home() }
 
 pub fn Game.opening(self) -> List<Text> {
-  @scene(narrator.opening()) + ["Type `next` to wait for a boat, or `help` for all the commands."]
+  @scene(narrator.opening())
+    + ["Type `next` to wait for a boat, `boats` to plan, or `help` for the rest."]
 }
 
 pub fn Game.respond(edit self, line: Str) -> List<Text> {
@@ -38,6 +39,8 @@ pub fn Game.respond(edit self, line: Str) -> List<Text> {
       @wait_until(@errand.turn + 1)
     }
     :next => @wait_for_anybody()
+    :boats => reports.boats(@puzzle.timetable, @errand)
+    :route => @route(command.boat else @errand.carrier())
     :map => @scene(map.key())
     :help =>
       Verb.all.map(verb => "  {verb.usage.pad_end(14)}{verb.meaning}") + paragraph(help_notes)
@@ -69,6 +72,14 @@ fn Game.scene(self, narration: Str) -> List<Text> {
   lines.append(map.draw(timetable, @errand, @palette))
   lines.push(reports.status(@errand))
   lines + paragraph(narration) + outlook
+}
+
+fn Game.route(self, trader: Trader) -> List<Text> {
+  timetable = @puzzle.timetable
+  var lines: List<Text> = [""]
+  lines.append(map.draw(timetable, @errand, @palette, traced: trader))
+  lines.append(paragraph(reports.itinerary(timetable, trader, @errand.turn)))
+  lines + reports.encounters(timetable, @errand, trader)
 }
 
 // Returns the next meeting, from `start` on, with each boat that could take you.

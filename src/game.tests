@@ -9,7 +9,21 @@ test "an empty line waits one turn" {
 
 test "looking, mistakes and refused passes take no time" {
   var game = new_game()
-  _ = game.say(each("map", "help", "swim", "pass x", "pass z", "pass s", "wait z", "wait s"))
+  _ = game.say(
+    each(
+      "map",
+      "boats",
+      "route",
+      "route z",
+      "help",
+      "swim",
+      "pass x",
+      "pass z",
+      "pass s",
+      "wait z",
+      "wait s",
+    )
+  )
   expect game.errand == Errand.new() and not game.is_over()
 }
 

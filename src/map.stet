@@ -2,7 +2,7 @@
 // do, so the map still reads without them.
 import ./errand { Errand }
 import ./layout { map_height, map_width }
-import ./routes { Square }
+import ./routes { Square, round_turns }
 import ./scenery { Ground, Scenery }
 import ./timetable { Timetable }
 import ./traders { Trader }
@@ -33,31 +33,10 @@ fn ground_block(ground: Ground, square: Square) -> Block {
   }
 }
 
-table Heading | arrow: Char {
-  north       | '^'
-  south       | 'v'
-  east        | '>'
-  west        | '<'
-  stopped     | '.'
-}
-
-fn heading(from: Square, to: Square) -> Heading {
-  if to.x != from.x {
-    return if to.x > from.x { :east } else { :west }
-  }
-
-  if to.y != from.y {
-    return if to.y > from.y { :south } else { :north }
-  }
-
-  :stopped
-}
-
 // A boat is its trader's letter and its next move.
 fn boat_block(timetable: Timetable, errand: Errand, trader: Trader) -> Block {
   letter = trader.letter
-  route = timetable.route(trader)
-  arrow = heading(route.at(errand.turn), route.at(errand.turn + 1)).arrow
+  arrow = timetable.route(trader).heading(errand.turn).arrow
   if trader == errand.carrier() {
     Block { text: "@{arrow}", ink: :black, paper: :magenta }
   } else if not errand.has_favor(trader) {
@@ -68,12 +47,31 @@ fn boat_block(timetable: Timetable, errand: Errand, trader: Trader) -> Block {
   }
 }
 
-pub fn draw(timetable: Timetable, errand: Errand, palette: Palette) -> List<Text> {
+// If there's a `traced` trader, this also marks where that boat is going to go.
+pub fn draw(
+  timetable: Timetable,
+  errand: Errand,
+  palette: Palette,
+  traced: Trader? = none,
+) -> List<Text> {
   scenery = Scenery(timetable)
   var rows = List.filled_by(map_height, y => List.filled_by(map_width, x => {
     square = Square { x: i16(x), y: i16(y) }
     ground_block(scenery.at(square), square)
   }))
+
+  if traced is some(trader) {
+    route = timetable.route(trader)
+    for turn in errand.turn..route.settled_from(errand.turn) + round_turns {
+      // A square shows the way that the boat leaves it, after a dot if it stops there first.
+      square = route.at(turn)
+      has_stopped = turn > 0 and route.heading(turn - 1) == :stop
+      text = "{if has_stopped { '.' } else { ' ' }}{route.heading(turn).arrow}"
+      if route.heading(turn) != :stop {
+        rows[square.y][square.x] = Block { text, ink: :black, paper: :cyan }
+      }
+    }
+  }
 
   for trader in Trader.all {
     square = timetable.position(trader, errand.turn)

@@ -39,3 +39,22 @@ test "color adds only the eight standard colors, and ends with each line" {
     expect text == plain[y]
   }
 }
+
+test "a traced route marks the squares that the boat will visit, and no others" {
+  timetable = puzzle.deal(1).timetable
+  trader = each(Trader.all)
+  var errand = Errand.new()
+  errand.wait_until(each(0, 9, 30))
+  plain = draw(timetable, errand, :plain)
+  traced = draw(timetable, errand, :plain, traced: trader)
+  future = List.filled_by(3 * round_turns, index => timetable.position(trader, errand.turn + index))
+  boats = Trader.all.map(boat => timetable.position(boat, errand.turn))
+
+  for y in 0..map_height {
+    for x in 0..map_width {
+      square = Square { x: i16(x), y: i16(y) }
+      is_marked = traced[y][2 * x..2 * x + 2] != plain[y][2 * x..2 * x + 2]
+      expect is_marked == (future.has(square) and not boats.has(square))
+    }
+  }
+}

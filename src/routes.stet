@@ -31,6 +31,32 @@ pub fn Route.at(self, turn: Turn) -> Square {
   if turn < @opening.size { @opening[turn] } else { @round[turn % round_turns] }
 }
 
+pub table Heading | arrow: Char {
+  north           | '^'
+  south           | 'v'
+  east            | '>'
+  west            | '<'
+  stop            | '.'
+}
+
+// Returns the move that the boat makes at the end of this turn.
+pub fn Route.heading(self, turn: Turn) -> Heading {
+  from = @at(turn)
+  to = @at(turn + 1)
+  if to.x != from.x {
+    return if to.x > from.x { :east } else { :west }
+  }
+
+  if to.y != from.y {
+    return if to.y > from.y { :south } else { :north }
+  }
+
+  :stop
+}
+
+// Returns the first turn, from `start` on, when the opening is over.
+pub fn Route.settled_from(self, start: Turn) -> Turn { max(start, @opening.size) }
+
 // Returns the first turn, from `start` on, when the two boats are side by side. Two rounds are far
 // enough to look: one outlasts any opening, and everything repeats after the other.
 pub fn Route.next_meeting(self, other: Route, start: Turn) -> Turn? {

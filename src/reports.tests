@@ -1,0 +1,65 @@
+import ./fixtures { moored, moorings }
+import ./puzzle
+import ./routes { Square }
+
+// Follows written moves, such as "east 3, stop 2", and adds the square after each turn.
+fn follow(written: Str, edit trail: List<Square>) {
+  for move in written.split_text(", ") {
+    (direction, some(count)) = move.cut(' ') else panic("a move has two words")
+    for _ in 0..(count.to_int() else panic("a move has a count")) {
+      var square = trail[trail.size - 1]
+      match direction {
+        "north" => square.y -= 1
+        "south" => square.y += 1
+        "east" => square.x += 1
+        "west" => square.x -= 1
+        else => expect direction == "stop"
+      }
+
+      trail.push(square)
+    }
+  }
+}
+
+test "a boat goes exactly where its printed route says, round after round" {
+  timetable = puzzle.deal(each(1, 2, 3)).timetable
+  for trader in Trader.all {
+    for now in 0..50 {
+      printed = itinerary(timetable, trader, now)
+      written = printed.trim_prefix("{label(trader)}, from turn {now}: ")
+        .trim_suffix(", and around again every 24 turns.")
+      (first, rest) = written.cut_text(". Then ")
+
+      var trail: List<Square> = [timetable.position(trader, now)]
+      follow(first, edit trail)
+      for _ in 0..3 { follow(rest else first, edit trail) }
+      expect trail == List.filled_by(trail.size, index => timetable.position(trader, now + index))
+    }
+  }
+}
+
+// The seller starts beside Kossi, and then moves off to where Folake calls twice in each round.
+fn small_lagoon() -> Timetable {
+  var timetable = moorings(["K"]), caller = moored(4, 0)
+  for turn in [5, 6, 7, 20] { caller.round[turn] = Square { x: 3, y: 0 } }
+  timetable.routes[Int(Trader.fish)] = caller
+  timetable.routes[Int(Trader.seller)] = Route { ..moored(2, 0), opening: [Square { x: 1, y: 0 }] }
+  timetable
+}
+
+test "a route lists every turn when a pass could be made" {
+  expect encounters(small_lagoon(), Errand.new(), :seller)
+    == ["  Meets K Kossi on turn 0", "  Meets F Folake on turn 5-7, 20, 29-31, 44"]
+}
+
+test "the list of boats shows effects, used favors and meetings that won't come again" {
+  var errand = Errand.new()
+  expect boats(small_lagoon(), errand)
+    .any(line => line.starts_with("@ S") and line.ends_with(" K* F"))
+
+  errand.wait_until(5)
+  errand.pass(small_lagoon(), :fish)
+  lines = boats(small_lagoon(), errand)
+  expect lines.has("@ f Folake (smoked fish)          smoked -₦400            S")
+  expect lines.any(line => line.starts_with("  S") and line.ends_with("   f"))
+}
