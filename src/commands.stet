@@ -1,7 +1,7 @@
 // Reads what the player types.
 import ./traders { Trader }
 
-// A verb can be shortened to its first letter, which means the first verb here that starts with it.
+// A verb can be shortened to its first letter, so no two start with the same one.
 pub table Verb | takes_boat: Bool | usage: Str     | meaning: Str {
   pass         | true             | "pass F"       | "get handed to boat F (just `pass` if only one can take you)"
   wait         | true             | "wait, wait F" | "wait one turn (or press Enter), or until F is alongside"
@@ -9,6 +9,9 @@ pub table Verb | takes_boat: Bool | usage: Str     | meaning: Str {
   boats        | false            | "boats"        | "list the traders, their cargo and who they meet"
   route        | true             | "route F"      | "show where F goes and when (just `route` for your boat)"
   map          | false            | "map"          | "show the map again, with its key"
+  undo         | false            | "undo"         | "go back to just before your last pass"
+  start        | false            | "start"        | "start this errand again"
+  clue         | false            | "clue"         | "ask for the next pass on the best way home"
   help         | false            | "help"         | "show this list"
   quit         | false            | "quit"         | "stop being bread"
 }
@@ -38,8 +41,12 @@ pub fn parse(line: Str) -> Command {
 }
 
 fn find_verb(word: Str) -> Verb? {
-  if word == "?" { return :help }
-  Verb.all.first_where(verb => verb.name == word or verb.name[..1] == word)
+  match word {
+    "?" => :help
+    "hint" => :clue
+    "restart" => :start
+    else => Verb.all.first_where(verb => verb.name == word or verb.name[..1] == word)
+  }
 }
 
 fn answers_to(trader: Trader, word: Str) -> Bool {

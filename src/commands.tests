@@ -18,3 +18,8 @@ test "a line that could mean several things, or nothing, is refused" {
   expect parse(each("pass x", "pass canoe", "pass f k", "pass to", "wait 3")) fails :unknown_boat
   expect parse("quit f") fails :extra_words
 }
+
+test "every verb can be given in full or by its first letter" {
+  verb = each(Verb.all)
+  expect parse(each("{verb.name}", "{verb.name[..1]}")) == Command { verb }
+}

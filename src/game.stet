@@ -17,6 +17,7 @@ pub type Game {
   puzzle: Puzzle,
   palette: Palette,
   errand: Errand = Errand.new(),
+  before_passes: List<Errand> = [],
   has_quit: Bool = false,
 }
 
@@ -42,6 +43,12 @@ pub fn Game.respond(edit self, line: Str) -> List<Text> {
     :boats => reports.boats(@puzzle.timetable, @errand)
     :route => @route(command.boat else @errand.carrier())
     :map => @scene(map.key())
+    :undo => @go_back_to(@before_passes.pop() else Errand.new())
+    :start => {
+      @before_passes.clear()
+      @go_back_to(Errand.new())
+    }
+    :clue => paragraph(@clue())
     :help =>
       Verb.all.map(verb => "  {verb.usage.pad_end(14)}{verb.meaning}") + paragraph(help_notes)
     :quit => {
@@ -53,6 +60,8 @@ pub fn Game.respond(edit self, line: Str) -> List<Text> {
 
 const help_notes: Str = "A command can be just its first letter, as in `p f`. Boats are alongside when their squares share an edge. A pass takes a turn, and uses up the receiver's favor for the whole errand, there and back. Looking is free."
 
+const ways_back: Str = "`undo` takes back a pass, and `start` begins again."
+
 fn paragraph(text: Str) -> List<Text> {
   wrapping.at_spaces(text, text_width, word => F64(word.char_count()))
 }
@@ -63,14 +72,14 @@ fn Game.scene(self, narration: Str) -> List<Text> {
   outlook = if @errand.is_home() {
     paragraph(narrator.ending(@errand, @puzzle.best.end))
   } else if planner.is_stranded(timetable, @errand) {
-    reports.prospects(timetable, @errand) + paragraph(narrator.stranding(@errand))
+    reports.prospects(timetable, @errand) + paragraph("{narrator.stranding(@errand)} {ways_back}")
   } else {
     reports.prospects(timetable, @errand)
   }
 
   var lines: List<Text> = [""]
   lines.append(map.draw(timetable, @errand, @palette))
-  lines.push(reports.status(@errand))
+  lines.append(paragraph(reports.status(@errand)))
   lines + paragraph(narration) + outlook
 }
 
@@ -107,6 +116,7 @@ fn Game.pass_to(edit self, receiver: Trader) -> List<Text> {
     })
   }
 
+  @before_passes.push(before)
   @scene(narrator.handoff(before, @errand))
 }
 
@@ -136,4 +146,19 @@ fn Game.wait_for_anybody(edit self) -> List<Text> {
     else return paragraph("No boat with a favor is coming, however long you wait.")
 
   @wait_until(offer.turn)
+}
+
+fn Game.go_back_to(edit self, take errand: Errand) -> List<Text> {
+  if errand == @errand { return paragraph("Nothing has happened to you yet.") }
+  @errand = errand
+  @scene("That didn't happen. Bread has a short memory.")
+}
+
+fn Game.clue(self) -> Text {
+  plan = planner.best_way_home(@puzzle.timetable, @errand)
+    else return "There's no way home from here. {ways_back}"
+
+  next = plan.handoffs.first() else return "You are home."
+  "{reports.label(next.receiver)} can take you {reports.when(next.turn, @errand.turn)}. That way,"
+    + " {narrator.naira(plan.end.loaf.price())} gets home on turn {plan.end.turn}."
 }

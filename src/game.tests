@@ -1,3 +1,5 @@
+import random
+
 fn new_game() -> Game { Game(puzzle.deal(1), :plain) }
 
 fn Game.say(edit self, line: Str) -> Text { @respond(line).join(" ") }
@@ -13,6 +15,7 @@ test "looking, mistakes and refused passes take no time" {
     each(
       "map",
       "boats",
+      "clue",
       "route",
       "route z",
       "help",
@@ -61,4 +64,60 @@ test "the quickest way out is only called stranded on delivery" {
   }
 
   expect not game.is_over()
+}
+
+// Does what the clue says, using only what's printed.
+fn Game.follow_clue(edit self) -> Text {
+  letter = "{@say("clue")[..1]}"
+  _ = @say("wait {letter}")
+  @say("pass {letter}")
+}
+
+test "following the clues makes the best trip" {
+  var game = Game(puzzle.deal(each(1..6)), :plain), reply = ""
+  for _ in 0..game.puzzle.best.handoffs.size { reply = game.follow_clue() }
+  expect game.is_over() and reply.contains("No loaf could have brought more, or brought it sooner.")
+}
+
+test "undo gives back the favor and the loaf, a pass at a time" {
+  var game = new_game()
+  _ = game.follow_clue()
+  _ = game.say("wait {game.say("clue")[..1]}")
+  before = game.errand
+  _ = game.follow_clue()
+  _ = game.say("wait")
+
+  _ = game.say("undo")
+  expect game.errand == before
+  _ = game.say("undo")
+  expect game.errand.favors.is_empty() and game.errand.loaf.marks.is_empty()
+  _ = game.say("undo")
+  expect game.errand == Errand.new() and game.say("undo") == "Nothing has happened to you yet."
+}
+
+test "starting again leaves nothing to undo" {
+  var game = new_game()
+  for _ in 0..3 { _ = game.follow_clue() }
+  _ = game.say("start")
+  expect game.errand == Errand.new() and game.say("undo") == "Nothing has happened to you yet."
+}
+
+test "whatever is typed, the lines fit the screen, and the errand can still be won" {
+  var rng = random.new(each(0..8)), game = Game(puzzle.deal(rng.below(100)), :plain)
+  for _ in 0..120 {
+    if game.is_over() { return }
+    verb = rng.choice(Verb.all.filter(each => each != :quit)) else panic("there are verbs")
+    boat = rng.choice(Trader.all) else panic("there are traders")
+    line = match rng.below(4) {
+      0 => "next"
+      1 => "pass"
+      else => if verb.takes_boat { "{verb.name} {boat.letter}" } else { "{verb.name}" }
+    }
+
+    expect game.respond(line).all(printed => printed.char_count() <= 80)
+  }
+
+  _ = game.say("start")
+  for _ in 0..game.puzzle.best.handoffs.size { _ = game.follow_clue() }
+  expect game.errand.is_home()
 }
