@@ -18,6 +18,7 @@ pub type Game {
   palette: Palette,
   errand: Errand = Errand.new(),
   before_passes: List<Errand> = [],
+  wait_count: Int = 0,
   has_quit: Bool = false,
 }
 
@@ -127,7 +128,9 @@ fn already_aboard(trader: Trader) -> List<Text> {
 fn Game.wait_until(edit self, turn: Turn) -> List<Text> {
   turns = turn - @errand.turn
   @errand.wait_until(turn)
-  @scene(narrator.waited(turns, @errand))
+  remark = narrator.waited(turns, @errand, @wait_count)
+  @wait_count += 1
+  @scene(remark)
 }
 
 fn Game.wait_for(edit self, trader: Trader) -> List<Text> {

@@ -121,3 +121,10 @@ test "whatever is typed, the lines fit the screen, and the errand can still be w
   for _ in 0..game.puzzle.best.handoffs.size { _ = game.follow_clue() }
   expect game.errand.is_home()
 }
+
+test "the narrator doesn't repeat a remark on the next wait, whatever the turn" {
+  var game = new_game()
+  first = game.say("wait")
+  game.errand.wait_until(7)
+  expect first.contains("It is your main skill.") and not game.say("wait").contains("main skill")
+}

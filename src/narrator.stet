@@ -134,7 +134,8 @@ const change_musings: List<Text> = [
   "You hold your value, for now.",
 ]
 
-pub fn waited(turns: Turn, after: Errand) -> Text {
+// `earlier_waits` picks the remark, so that none comes twice in a row.
+pub fn waited(turns: Turn, after: Errand, earlier_waits: Int) -> Text {
   musings = if after.is_change() {
     change_musings
   } else if after.loaf.marks.has(:smoked) {
@@ -143,7 +144,7 @@ pub fn waited(turns: Turn, after: Errand) -> Text {
     loaf_musings
   }
 
-  musing = musings[after.turn % musings.size]
+  musing = musings[earlier_waits % musings.size]
   if turns == 1 { musing } else { "{turns} turns go by. {musing}" }
 }
 

@@ -23,6 +23,8 @@ pub fn prospects(timetable: Timetable, errand: Errand) -> List<Text> {
   timetable.meetings(errand.carrier(), errand.turn).map(meeting => {
     note = if not errand.has_favor(meeting.trader) {
       ", but has no favor left"
+    } else if meeting.trader == :seller and not errand.is_change() {
+      ", but save her for the change"
     } else if meeting.turn == errand.turn {
       ": `pass {meeting.trader.letter}`"
     } else {

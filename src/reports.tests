@@ -63,3 +63,14 @@ test "the list of boats shows effects, used favors and meetings that won't come 
   expect lines.has("@ f Folake (smoked fish)          smoked -₦400            S")
   expect lines.any(line => line.starts_with("  S") and line.ends_with("   f"))
 }
+
+test "a loaf is warned off the seller, and the change is sent to her" {
+  timetable = moorings(["SK", "Z"])
+  var loaf = Errand.new(), change = Errand.new()
+  loaf.pass(timetable, :nets)
+  change.pass(timetable, :customer)
+
+  expect prospects(timetable, loaf)
+    == ["  S Mama Senami (bread) is alongside now, but save her for the change"]
+  expect prospects(timetable, change) == ["  S Mama Senami (bread) is alongside now: `pass S`"]
+}
