@@ -18,3 +18,20 @@
 5. I'm a loaf until the customer has me, and the change from then on. I only win by reaching the
    seller as the change.
 6. The game never tells me that I'm stranded while there's still a way.
+
+## Other rules
+- A pass takes a turn, and the boats then move. Looking, mistakes and refused passes take none.
+- Boats that only touch at a corner aren't side by side.
+- Every round takes 24 turns. The seller spends the first 16 moving to hers, and never returns to
+  where she started, so meetings on her way there don't come again.
+- Cargo marks a loaf once, on boarding. The length of a ride doesn't matter, and there's no deadline.
+- A bag only helps if it comes first. The brazier dries a loaf that's already damp.
+- On every map, the quickest delivery strands the change, and the deliveries that don't strand it
+  come to at least three different prices.
+- I'm told that I'm stranded when my present destination is out of reach, or the seller's favor is
+  spent. A loaf that can be delivered but can't get home isn't told until delivery, unless it asks
+  for a clue. Being stranded doesn't end the game.
+- Undo and clues cost nothing. `hint` and `restart` work for `clue` and `start`.
+- The map is in color even in a pipe, unless `--plain` or NO_COLOR says otherwise.
+- Getting home, `quit` and the end of the input all exit with 0. A bad argument or unreadable input
+  exits with 2.
