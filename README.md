@@ -24,8 +24,8 @@ or its cargo. On seed 1, try `boats`, `route K`, `wait K` and `pass K`.
 | `clue` | Gives the next pass on the best way home. |
 | `map`, `help`, `quit` | Shows the map with its key, lists the commands, or ends the game. |
 
-On the map, `@` on magenta is your canoe, and your destination is green. Other boats are white
-capitals while they have a favor to give, and small letters on black after that. The arrow is a
+On the map, `@` on magenta is your canoe, and your destination is green. Other boats are capitals
+on white while they have a favor to give, and small letters on black after that. The arrow is a
 boat's next move.
 
 A loaf starts at ₦1,500. Smoked fish, water drums, timber and the school canoe lower that, beans and

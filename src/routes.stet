@@ -77,6 +77,8 @@ pub fn Route.next_meeting(self, other: Route, start: Turn) -> Turn? {
     if turn >= start + 2 * round_turns { not @at(turn).is_beside(other.at(turn)) }
   } by {
     repeats(self, start, turn)
+
+    // Both boats repeat the same earlier turn, on which the loop found them apart.
     repeats(other, start, turn)
   }
 
