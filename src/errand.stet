@@ -17,7 +17,11 @@ pub type Errand {
 
 pub type Refusal = not_alongside | no_favor_left
 
-pub fn Errand.new() -> Errand { Errand {} }
+pub fn Errand.new() -> Errand {
+  claim result.turn == 0 and result.favors.is_empty() and result.loaf.marks.is_empty()
+
+  Errand {}
+}
 
 // Returns whose canoe you're in.
 pub fn Errand.carrier(self) -> Trader { @favors.last() else :seller }

@@ -1,11 +1,9 @@
 // Searches for ways across. It tries every order of boats, but only the first meeting of each pair:
 // a ride's length doesn't affect the price, and arriving early never hurts, since you can wait.
 import ./errand { Errand }
-import ./routes { Turn }
 import ./timetable { Timetable }
 import ./traders { Trader }
-
-pub data Handoff { turn: Turn, receiver: Trader }
+import ./ways { Handoff, carrier_after, favors_after, is_playable, is_way_home, turn_after }
 
 // Some handoffs, and the errand as it stands after them.
 pub data Plan { handoffs: List<Handoff>, end: Errand }
@@ -63,8 +61,14 @@ fn joined(first: Plan, second: Plan) -> Plan {
 
 // Plays the handoffs from the start by the game's own rules, and returns whether they end at home.
 pub fn is_round_trip(timetable: Timetable, handoffs: [Handoff]) -> Bool {
+  claim result == is_way_home(timetable, Errand.new(), handoffs)
+
   var errand = Errand.new()
-  for handoff in handoffs {
+  for index, handoff in handoffs {
+    invariant is_playable(timetable, Errand.new(), handoffs[..index])
+    invariant errand.favors == favors_after(Errand.new(), handoffs[..index])
+    invariant errand.turn == turn_after(Errand.new(), handoffs, index)
+
     if handoff.turn < errand.turn { return false }
     errand.wait_until(handoff.turn)
     errand.pass(timetable, handoff.receiver) catch _ { return false }

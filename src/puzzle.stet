@@ -4,10 +4,11 @@ import ./errand { Errand }
 import ./layout
 import ./planner { Plan }
 import ./timetable { Timetable }
+import ./ways { is_way_home }
 
 pub type Puzzle { pub readonly timetable: Timetable, pub readonly best: Plan }
   // There's no such thing as a puzzle without a round trip.
-  claim planner.is_round_trip(@timetable, @best.handoffs)
+  claim is_way_home(@timetable, Errand.new(), @best.handoffs)
 
 // About one layout in nine makes a puzzle, so about one seed in ten billion uses up its attempts.
 const max_attempts = 200
