@@ -10,6 +10,7 @@ import ./reports
 import ./routes { Turn }
 import ./timetable { Meeting }
 import ./traders { Trader }
+import ./ways { Handoff, is_way_home }
 
 const text_width = 78.0
 
@@ -69,6 +70,11 @@ fn paragraph(text: Str) -> List<Text> {
 
 // Shows the map, what has just happened, and what can happen next.
 fn Game.scene(self, narration: Str) -> List<Text> {
+  // The player is never told that they're stranded while there's still a way home.
+  claim before narrator.stranding(_) {
+    every way: List<Handoff> { not is_way_home(@puzzle.timetable, @errand, way) }
+  }
+
   timetable = @puzzle.timetable
   outlook = if @errand.is_home() {
     paragraph(narrator.ending(@errand, @puzzle.best.end))

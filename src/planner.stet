@@ -3,20 +3,68 @@
 import ./errand { Errand }
 import ./timetable { Timetable }
 import ./traders { Trader }
-import ./ways { Handoff, carrier_after, favors_after, is_playable, is_way_home, turn_after }
+import ./ways {
+  Handoff, carrier_after, favors_after, is_leg, is_playable, is_way_home, split_at_delivery,
+  turn_after,
+}
 
 // Some handoffs, and the errand as it stands after them.
 pub data Plan { handoffs: List<Handoff>, end: Errand }
 
+// The plan can be played from `errand`, and ends as it says.
+spec fn Plan.starts_from(self, timetable: Timetable, errand: Errand) -> Bool {
+  is_playable(timetable, errand, @handoffs)
+    and @end.favors == favors_after(errand, @handoffs)
+    and @end.turn == turn_after(errand, @handoffs, @handoffs.size)
+}
+
+// The plan ends with the favors that this way would, and no later.
+spec fn Plan.is_as_good_as(self, errand: Errand, way: [Handoff]) -> Bool {
+  @end.favors == favors_after(errand, way) and @end.turn <= turn_after(errand, way, way.size)
+}
+
 // Returns every way to finish this leg of the errand: to the customer as a loaf, or to the seller
 // as the change.
 pub fn ways_to_destination(timetable: Timetable, errand: Errand) -> List<Plan> {
+  claim every plan in result {
+    plan.starts_from(timetable, errand)
+      and is_leg(timetable, errand, plan.handoffs, errand.destination())
+  }
+
+  // No way is missed, however long it waits between passes.
+  claim every way: List<Handoff> {
+    if is_leg(timetable, errand, way, errand.destination()) {
+      any plan in result { plan.is_as_good_as(errand, way) }
+    }
+  }
+
   var ways = List<Plan>()
   extend(timetable, Plan { handoffs: [], end: errand }, errand.destination(), edit ways)
   ways
 }
 
 fn extend(timetable: Timetable, plan: Plan, destination: Trader, edit ways: List<Plan>) {
+  proved require if plan.end.carrier() == destination {
+    plan.end.has_favor(:seller) == (destination != :seller)
+  }
+
+  claim every found in ways[(old ways).size..] {
+    found.end.carrier() == destination and (destination == :seller or found.end.has_favor(:seller))
+  }
+
+  claim every start: Errand {
+    if plan.starts_from(timetable, start) {
+      every found in ways[(old ways).size..] { found.starts_from(timetable, start) }
+    }
+  }
+
+  claim (old ways).is_prefix_of(ways)
+  claim every way: List<Handoff> {
+    if is_leg(timetable, plan.end, way, destination) {
+      any found in ways { found.is_as_good_as(plan.end, way) }
+    }
+  }
+
   here = plan.end
   if here.carrier() == destination {
     ways.push(plan)
@@ -26,7 +74,14 @@ fn extend(timetable: Timetable, plan: Plan, destination: Trader, edit ways: List
   // Without the seller's favor, nothing leads home.
   if not here.has_favor(:seller) { return }
 
-  for receiver in Trader.all {
+  for index, receiver in Trader.all {
+    invariant (old ways).is_prefix_of(ways)
+    invariant every way: List<Handoff> {
+      if is_leg(timetable, here, way, destination) and Int(way[0].receiver) < index {
+        any found in ways { found.is_as_good_as(here, way) }
+      }
+    }
+
     if not here.has_favor(receiver) { continue }
     turn = timetable.next_meeting(here.carrier(), receiver, here.turn) else continue
     var next = plan
@@ -34,12 +89,33 @@ fn extend(timetable: Timetable, plan: Plan, destination: Trader, edit ways: List
     next.end.wait_until(turn)
     next.end.pass(timetable, receiver) catch _ { panic("a pass was refused at a meeting") }
     extend(timetable, next, destination, edit ways)
+    prove every way: List<Handoff> {
+      if is_leg(timetable, here, way, destination) and way[0].receiver == receiver {
+        any found in ways { found.is_as_good_as(here, way) }
+      }
+    } by {
+      prove next.end.turn <= way[0].turn + 1
+      prove is_playable(timetable, next.end, way[1..])
+      prove is_leg(timetable, next.end, way[1..], destination)
+      prove favors_after(next.end, way[1..]) == favors_after(here, way)
+      prove turn_after(next.end, way[1..], way.size - 1) <= turn_after(here, way, way.size)
+    }
   }
 }
 
 // Returns whether this leg can't be finished. A loaf that can still be delivered isn't stranded
 // yet, even if the change would be, since seeing that coming is the puzzle.
 pub fn is_stranded(timetable: Timetable, errand: Errand) -> Bool {
+  claim result
+    == every way: List<Handoff> { not is_leg(timetable, errand, way, errand.destination()) }
+
+  // Nobody who could still get home is given up on.
+  claim every way: List<Handoff> {
+    if is_way_home(timetable, errand, way) { not result }
+  } by {
+    if not errand.is_change() { split_at_delivery(timetable, errand, way) }
+  }
+
   ways_to_destination(timetable, errand).is_empty()
 }
 

@@ -42,3 +42,30 @@ pub spec fn is_way_home(timetable: Timetable, errand: Errand, way: [Handoff]) ->
     and carrier_after(errand, way, way.size) == :seller
     and (errand.favors.has(:customer) or any handoff in way { handoff.receiver == :customer })
 }
+
+// The handoffs can be played from here, and end with `destination`. If that isn't the seller, they
+// leave her a favor for the change.
+pub spec fn is_leg(
+  timetable: Timetable,
+  errand: Errand,
+  way: [Handoff],
+  destination: Trader,
+) -> Bool {
+  is_playable(timetable, errand, way)
+    and carrier_after(errand, way, way.size) == destination
+    and (destination == :seller or not favors_after(errand, way).has(:seller))
+}
+
+// Returns how many of the handoffs it takes to reach the customer.
+pub spec fn steps_out(way: [Handoff]) -> Int {
+  claim 0 <= result <= way.size
+
+  index = way.find_where(handoff => handoff.receiver == :customer) else return 0
+  index + 1
+}
+
+// A loaf's way home begins with a leg to the customer.
+pub proof fn split_at_delivery(timetable: Timetable, errand: Errand, way: [Handoff]) {
+  require not errand.is_change() and is_way_home(timetable, errand, way)
+  claim is_leg(timetable, errand, way[..steps_out(way)], :customer)
+}
