@@ -28,9 +28,9 @@
 - A bag only helps if it comes first. The brazier dries a loaf that's already damp.
 - On every map, the quickest delivery strands the change, and the deliveries that don't strand it
   come to at least three different prices.
-- I'm told that I'm stranded when my present destination is out of reach, or the seller's favor is
-  spent. A loaf that can be delivered but can't get home isn't told until delivery, unless it asks
-  for a clue. Being stranded doesn't end the game.
+- I'm told that I'm stranded when my present destination is out of reach, or when the seller's favor
+  is spent or would have to be on the way to the customer. Any other loaf that can't get home isn't
+  told until delivery, unless it asks for a clue. Being stranded doesn't end the game.
 - Undo and clues cost nothing. `hint` and `restart` work for `clue` and `start`.
 - The map is in color even in a pipe, unless `--plain` or NO_COLOR says otherwise.
 - Getting home, `quit` and the end of the input all exit with 0. A bad argument or unreadable input

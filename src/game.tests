@@ -66,6 +66,25 @@ test "the quickest way out is only called stranded on delivery" {
   expect not game.is_over()
 }
 
+// Waits for each of the boats in turn, and is passed to it. Returns the last reply.
+fn Game.ride(edit self, letters: Str) -> Text {
+  var reply = ""
+  for letter in letters.chars {
+    _ = @say("wait {letter}")
+    reply = @say("pass {letter}")
+  }
+
+  reply
+}
+
+test "a loaf whose only way on is through the seller isn't told that the customer is out of reach" {
+  var game = Game(puzzle.deal(39), :plain)
+  expect game.ride("DW").contains("No chain of favors leads to Mr. Zosu and back.")
+  expect game.ride("S").contains("Mama Senami has no favor left for the change.")
+  expect game.ride("GKFBACNPTZ").contains("No chain of favors leads back to Mama Senami.")
+  expect game.errand.is_change()
+}
+
 // Does what the clue says, using only what's printed.
 fn Game.follow_clue(edit self) -> Text {
   letter = "{@say("clue")[..1]}"

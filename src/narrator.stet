@@ -152,7 +152,8 @@ pub fn stranding(errand: Errand) -> Text {
   if errand.is_change() {
     "No chain of favors leads back to Mama Senami. You have become savings."
   } else if errand.has_favor(:seller) {
-    "No chain of favors leads on to Mr. Zosu. You have become ballast."
+    // Mr. Zosu may still be in reach, but only by spending the seller's favor on the way.
+    "No chain of favors leads to Mr. Zosu and back. You have become ballast."
   } else {
     "Mama Senami has no favor left for the change. You have become stock."
   }
