@@ -1,8 +1,9 @@
 // The rules of one errand: waiting, being passed, and the favors that passes use up.
-import ./loaf { Loaf }
+import ./loaf { Loaf, Mark }
 import ./routes { Turn }
 import ./timetable { Timetable }
 import ./traders { Trader }
+import ./worth { is_marked, worth_after }
 
 pub type Errand {
   pub readonly turn: Turn = 0,
@@ -14,6 +15,13 @@ pub type Errand {
 }
   // Nobody does two favors.
   claim every trader in @favors { @favors.count(each => each == trader) == 1 }
+
+  // Only the order of the boats decides your marks, and not how long you rode.
+  claim every mark: Mark { @loaf.marks.has(mark) == is_marked(@favors, mark) }
+
+pub proof fn price_follows_favors(errand: Errand) {
+  claim errand.loaf.price() == worth_after(errand.favors)
+}
 
 pub type Refusal = not_alongside | no_favor_left
 
