@@ -1,18 +1,19 @@
 // Searches for ways across. It tries every order of boats, but only the first meeting of each pair:
 // a ride's length doesn't affect the price, and arriving early never hurts, since you can wait.
-import ./errand { Errand }
+import ./errand { Errand, price_follows_favors }
 import ./timetable { Timetable }
 import ./traders { Trader }
 import ./ways {
-  Handoff, carrier_after, favors_after, is_leg, is_playable, is_way_home, split_at_delivery,
-  turn_after,
+  Handoff, carrier_after, favors_after, is_leg, is_playable, is_way_home, rest_of_way,
+  split_at_delivery, steps_out, turn_after,
 }
+import ./worth { worth_after }
 
 // Some handoffs, and the errand as it stands after them.
 pub data Plan { handoffs: List<Handoff>, end: Errand }
 
 // The plan can be played from `errand`, and ends as it says.
-spec fn Plan.starts_from(self, timetable: Timetable, errand: Errand) -> Bool {
+pub spec fn Plan.starts_from(self, timetable: Timetable, errand: Errand) -> Bool {
   is_playable(timetable, errand, @handoffs)
     and @end.favors == favors_after(errand, @handoffs)
     and @end.turn == turn_after(errand, @handoffs, @handoffs.size)
@@ -21,6 +22,13 @@ spec fn Plan.starts_from(self, timetable: Timetable, errand: Errand) -> Bool {
 // The plan ends with the favors that this way would, and no later.
 spec fn Plan.is_as_good_as(self, errand: Errand, way: [Handoff]) -> Bool {
   @end.favors == favors_after(errand, way) and @end.turn <= turn_after(errand, way, way.size)
+}
+
+// The way brings less money than the plan, or the same and no sooner.
+pub spec fn Plan.is_unbeaten_by(self, errand: Errand, way: [Handoff]) -> Bool {
+  price = worth_after(@end.favors)
+  other_price = worth_after(favors_after(errand, way))
+  other_price < price or (other_price == price and turn_after(errand, way, way.size) >= @end.turn)
 }
 
 // Returns every way to finish this leg of the errand: to the customer as a loaf, or to the seller
@@ -94,11 +102,7 @@ fn extend(timetable: Timetable, plan: Plan, destination: Trader, edit ways: List
         any found in ways { found.is_as_good_as(here, way) }
       }
     } by {
-      prove next.end.turn <= way[0].turn + 1
-      prove is_playable(timetable, next.end, way[1..])
-      prove is_leg(timetable, next.end, way[1..], destination)
-      prove favors_after(next.end, way[1..]) == favors_after(here, way)
-      prove turn_after(next.end, way[1..], way.size - 1) <= turn_after(here, way, way.size)
+      rest_of_way(timetable, here, way, 1, next.end)
     }
   }
 }
@@ -121,17 +125,94 @@ pub fn is_stranded(timetable: Timetable, errand: Errand) -> Bool {
 
 // Returns the way home that brings the most money, and of those, the quickest.
 pub fn best_way_home(timetable: Timetable, errand: Errand) -> Plan? {
-  ways = ways_to_destination(timetable, errand)
-  trips = if errand.is_change() {
-    ways
-  } else {
-    ways.flat_map(out => ways_to_destination(timetable, out.end).map(back => joined(out, back)))
+  claim if result is some(best) {
+    best.starts_from(timetable, errand) and is_way_home(timetable, errand, best.handoffs)
+  }
+
+  claim every way: List<Handoff> {
+    if is_way_home(timetable, errand, way) {
+      result is some(best) and best.is_unbeaten_by(errand, way)
+    }
+  }
+
+  trips = ways_home(timetable, errand)
+  prove every trip in trips { trip.end.loaf.price() == worth_after(trip.end.favors) } by {
+    price_follows_favors(trip.end)
   }
 
   trips.min_by(trip => (-trip.end.loaf.price(), trip.end.turn))
 }
 
+fn ways_home(timetable: Timetable, errand: Errand) -> List<Plan> {
+  claim every trip in result {
+    trip.starts_from(timetable, errand) and is_way_home(timetable, errand, trip.handoffs)
+  }
+
+  claim every way: List<Handoff> {
+    if is_way_home(timetable, errand, way) {
+      any trip in result { trip.is_as_good_as(errand, way) }
+    }
+  }
+
+  ways = ways_to_destination(timetable, errand)
+  if errand.is_change() { return ways }
+
+  var trips = List<Plan>()
+  for index, out in ways {
+    invariant every trip in trips {
+      trip.starts_from(timetable, errand) and is_way_home(timetable, errand, trip.handoffs)
+    }
+
+    invariant every way: List<Handoff> {
+      if is_way_home(timetable, errand, way)
+          and (any done in ways[..index] { done.is_as_good_as(errand, way[..steps_out(way)]) }) {
+        any trip in trips { trip.is_as_good_as(errand, way) }
+      }
+    }
+
+    trips.append(ways_home_after(timetable, out))
+  }
+
+  prove every way: List<Handoff> {
+    if is_way_home(timetable, errand, way) {
+      any trip in trips { trip.is_as_good_as(errand, way) }
+    }
+  } by {
+    split_at_delivery(timetable, errand, way)
+  }
+
+  trips
+}
+
+// Returns each way of going on from a delivery.
+fn ways_home_after(timetable: Timetable, out: Plan) -> List<Plan> {
+  proved require out.end.is_change()
+  claim every start: Errand {
+    if out.starts_from(timetable, start) {
+      every trip in result {
+        trip.starts_from(timetable, start) and is_way_home(timetable, start, trip.handoffs)
+      }
+    }
+  }
+
+  claim every start: Errand, way: List<Handoff> {
+    if is_way_home(timetable, start, way) and out.is_as_good_as(start, way[..steps_out(way)]) {
+      any trip in result { trip.is_as_good_as(start, way) }
+    }
+  } by {
+    rest_of_way(timetable, start, way, steps_out(way), out.end)
+  }
+
+  ways_to_destination(timetable, out.end).map(back => joined(out, back))
+}
+
 fn joined(first: Plan, second: Plan) -> Plan {
+  claim every timetable: Timetable, start: Errand {
+    if first.starts_from(timetable, start) and second.starts_from(timetable, first.end) {
+      result.starts_from(timetable, start)
+    }
+  }
+
   Plan { handoffs: first.handoffs + second.handoffs, end: second.end }
 }
 

@@ -4,11 +4,17 @@ import ./errand { Errand }
 import ./layout
 import ./planner { Plan }
 import ./timetable { Timetable }
-import ./ways { is_way_home }
+import ./ways { Handoff, is_way_home }
 
 pub type Puzzle { pub readonly timetable: Timetable, pub readonly best: Plan }
   // There's no such thing as a puzzle without a round trip.
   claim is_way_home(@timetable, Errand.new(), @best.handoffs)
+
+  // The trip that the ending compares yours with is a real one, and no other is better.
+  claim @best.starts_from(@timetable, Errand.new())
+  claim every way: List<Handoff> {
+    if is_way_home(@timetable, Errand.new(), way) { @best.is_unbeaten_by(Errand.new(), way) }
+  }
 
 // About one layout in nine makes a puzzle, so about one seed in ten billion uses up its attempts.
 const max_attempts = 200

@@ -69,3 +69,21 @@ pub proof fn split_at_delivery(timetable: Timetable, errand: Errand, way: [Hando
   require not errand.is_change() and is_way_home(timetable, errand, way)
   claim is_leg(timetable, errand, way[..steps_out(way)], :customer)
 }
+
+// Arriving early never hurts. Whoever has had the first `count` of a way's favors, and no later,
+// can wait for the rest of it.
+pub proof fn rest_of_way(
+  timetable: Timetable,
+  errand: Errand,
+  way: [Handoff],
+  count: Int,
+  early: Errand,
+) {
+  require 0 <= count <= way.size and is_playable(timetable, errand, way)
+  require early.favors == favors_after(errand, way[..count])
+  require early.turn <= turn_after(errand, way, count)
+  claim is_playable(timetable, early, way[count..])
+  claim favors_after(early, way[count..]) == favors_after(errand, way)
+  claim carrier_after(early, way[count..], way.size - count) == carrier_after(errand, way, way.size)
+  claim turn_after(early, way[count..], way.size - count) <= turn_after(errand, way, way.size)
+}
