@@ -20,7 +20,7 @@ pub spec fn Plan.starts_from(self, timetable: Timetable, errand: Errand) -> Bool
 }
 
 // The plan ends with the favors that this way would, and no later.
-spec fn Plan.is_as_good_as(self, errand: Errand, way: [Handoff]) -> Bool {
+pub spec fn Plan.is_as_good_as(self, errand: Errand, way: [Handoff]) -> Bool {
   @end.favors == favors_after(errand, way) and @end.turn <= turn_after(errand, way, way.size)
 }
 

@@ -1,10 +1,14 @@
 // Turns a seed into a timetable that allows a round trip, and that takes some thought.
 import random { Rng }
-import ./errand { Errand }
+import ./errand { Errand, price_follows_favors }
 import ./layout
 import ./planner { Plan }
 import ./timetable { Timetable }
-import ./ways { Handoff, is_way_home }
+import ./traders { Trader }
+import ./ways {
+  Handoff, favors_after, is_leg, is_way_home, rest_of_way, split_at_delivery, steps_out, turn_after,
+}
+import ./worth { change_keeps_its_worth, worth_after }
 
 pub type Puzzle { pub readonly timetable: Timetable, pub readonly best: Plan }
   // There's no such thing as a puzzle without a round trip.
@@ -15,6 +19,40 @@ pub type Puzzle { pub readonly timetable: Timetable, pub readonly best: Plan }
   claim every way: List<Handoff> {
     if is_way_home(@timetable, Errand.new(), way) { @best.is_unbeaten_by(Errand.new(), way) }
   }
+
+  // It takes some thought.
+  claim offers_three_prices(@timetable)
+  claim punishes_haste(@timetable)
+
+spec fn can_bring_home(timetable: Timetable, price: Int) -> Bool {
+  any way: List<Handoff> {
+    is_way_home(timetable, Errand.new(), way)
+      and worth_after(favors_after(Errand.new(), way)) == price
+  }
+}
+
+spec fn offers_three_prices(timetable: Timetable) -> Bool {
+  any a: Int, b: Int, c: Int {
+    a != b
+      and b != c
+      and a != c
+      and can_bring_home(timetable, a)
+      and can_bring_home(timetable, b)
+      and can_bring_home(timetable, c)
+  }
+}
+
+// Some delivery is made sooner than that of any round trip.
+spec fn punishes_haste(timetable: Timetable) -> Bool {
+  start = Errand.new()
+  any hasty: List<Handoff> {
+    is_leg(timetable, start, hasty, :customer) and every way: List<Handoff> {
+      if is_way_home(timetable, start, way) {
+        turn_after(start, hasty, hasty.size) < turn_after(start, way, steps_out(way))
+      }
+    }
+  }
+}
 
 // About one layout in nine makes a puzzle, so about one seed in ten billion uses up its attempts.
 const max_attempts = 200
@@ -46,9 +84,85 @@ fn attempt(edit rng: Rng) -> Puzzle? {
 // The quickest delivery has to leave the change stranded, and the deliveries that don't have to
 // offer a choice of prices.
 fn is_worth_playing(timetable: Timetable) -> Bool {
-  deliveries = planner.ways_to_destination(timetable, Errand.new()).map(way => way.end)
-  quickest = deliveries.map(delivery => delivery.turn).min() else return false
-  safe = deliveries.filter(delivery => not planner.is_stranded(timetable, delivery))
-  prices = Set.of(safe.map(delivery => delivery.loaf.price()))
-  safe.all(delivery => delivery.turn > quickest) and prices.size >= 3
+  claim if result { offers_three_prices(timetable) and punishes_haste(timetable) }
+
+  deliveries = planner.ways_to_destination(timetable, Errand.new())
+  quickest = deliveries.min_by(delivery => delivery.end.turn) else return false
+  var prices = Set<Int>()
+  for index, delivery in deliveries {
+    invariant every price in prices { can_bring_home(timetable, price) }
+    invariant every done in deliveries[..index] {
+      done.end.turn > quickest.end.turn or is_dead_end(timetable, done)
+    }
+
+    if not is_safe(timetable, delivery) { continue }
+    if delivery.end.turn == quickest.end.turn { return false }
+    prices.add(delivery.end.loaf.price())
+  }
+
+  prove every way: List<Handoff> {
+    if is_way_home(timetable, Errand.new(), way) {
+      quickest.end.turn < turn_after(Errand.new(), way, steps_out(way))
+    }
+  } by {
+    split_at_delivery(timetable, Errand.new(), way)
+  }
+
+  prove if prices.size >= 3 { offers_three_prices(timetable) } by {
+    keys = prices.keys()
+    prove can_bring_home(timetable, keys[0])
+      and can_bring_home(timetable, keys[1])
+      and can_bring_home(timetable, keys[2])
+  }
+
+  prices.size >= 3
+}
+
+// No round trip begins with this delivery's favors, unless it delivers sooner.
+spec fn is_dead_end(timetable: Timetable, delivery: Plan) -> Bool {
+  every way: List<Handoff> {
+    not (is_way_home(timetable, Errand.new(), way)
+      and delivery.is_as_good_as(Errand.new(), way[..steps_out(way)]))
+  }
+}
+
+// Returns whether the change can get home after this delivery.
+fn is_safe(timetable: Timetable, delivery: Plan) -> Bool {
+  proved require delivery.starts_from(timetable, Errand.new()) and delivery.end.is_change()
+  claim if result { can_bring_home(timetable, delivery.end.loaf.price()) }
+  claim if not result { is_dead_end(timetable, delivery) }
+
+  prove every way: List<Handoff> {
+    if is_way_home(timetable, Errand.new(), way)
+        and delivery.is_as_good_as(Errand.new(), way[..steps_out(way)]) {
+      is_leg(timetable, delivery.end, way[steps_out(way)..], :seller)
+    }
+  } by {
+    rest_of_way(timetable, Errand.new(), way, steps_out(way), delivery.end)
+  }
+
+  prove every back: List<Handoff> {
+    if is_leg(timetable, delivery.end, back, :seller) {
+      can_bring_home(timetable, delivery.end.loaf.price())
+    }
+  } by {
+    price_gets_home(timetable, delivery, back)
+  }
+
+  not planner.is_stranded(timetable, delivery.end)
+}
+
+proof fn price_gets_home(timetable: Timetable, delivery: Plan, back: [Handoff]) {
+  require delivery.starts_from(timetable, Errand.new()) and delivery.end.is_change()
+  require is_leg(timetable, delivery.end, back, :seller)
+  claim can_bring_home(timetable, delivery.end.loaf.price())
+
+  way = delivery.handoffs + back
+  price_follows_favors(delivery.end)
+  prove is_way_home(timetable, Errand.new(), way)
+
+  // A way has to fit in a List, and does since nobody is in it twice.
+  pigeonhole(way, handoff => handoff.receiver, Trader.all)
+  prove favors_after(Errand.new(), way) == favors_after(delivery.end, back)
+  change_keeps_its_worth(delivery.end.favors, back.map(handoff => handoff.receiver))
 }

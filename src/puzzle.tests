@@ -1,3 +1,5 @@
+import ./fixtures { moorings }
+
 fn check(puzzle: Puzzle) {
   var errand = Errand.new()
   for handoff in puzzle.best.handoffs {
@@ -27,4 +29,20 @@ test "a seed that runs out of attempts gets the spare" {
 test "the seed decides the map" {
   expect deal(7).timetable == deal(7).timetable
   expect deal(7).timetable != deal(8).timetable
+}
+
+test "a map is worth playing with three safe prices, and not with two" {
+  // On both maps, the straight line from S to Z cuts off every way back.
+  expect is_worth_playing(moorings([".DT.", ".KPN", "SAGZ", "FCB."]))
+  expect not is_worth_playing(moorings(["BAG.", "ZCPS", ".KTD"]))
+}
+
+test "a map isn't worth playing if a quickest delivery is safe, even in a tie" {
+  // Each of these has three safe prices.
+  expect not is_worth_playing(moorings(["..A.", "PCTG", ".BZS"]))
+  expect not is_worth_playing(moorings(["GSD", "CBK", "ZA."]))
+}
+
+test "a map isn't worth playing without a way out, or without a way back" {
+  expect not is_worth_playing(moorings([each("S.Z", "SKZ")]))
 }
