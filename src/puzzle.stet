@@ -20,6 +20,9 @@ pub type Puzzle { pub readonly timetable: Timetable, pub readonly best: Plan }
     if is_way_home(@timetable, Errand.new(), way) { @best.is_unbeaten_by(Errand.new(), way) }
   }
 
+  // No boat ever jumps, or shares a square with another.
+  claim every turn in 0..Int.max_value() { @timetable.is_orderly_on(turn) }
+
   // It takes some thought.
   claim offers_three_prices(@timetable)
   claim punishes_haste(@timetable)
@@ -78,6 +81,7 @@ fn attempt(edit rng: Rng) -> Puzzle? {
   if not is_worth_playing(timetable) { return none }
   best = try planner.best_way_home(timetable, Errand.new())
   if not planner.is_round_trip(timetable, best.handoffs) { panic("the planner broke a rule") }
+  if not timetable.is_orderly() { panic("the layout broke a rule") }
   Puzzle { timetable, best }
 }
 

@@ -1,5 +1,5 @@
 // Everybody's routes together.
-import ./routes { Route, Square, Turn }
+import ./routes { Route, Square, Turn, round_turns }
 import ./traders { Trader, trader_count }
 
 // The routes are in the order of `Trader.all`.
@@ -22,6 +22,45 @@ pub fn Timetable.next_meeting(self, one: Trader, other: Trader, start: Turn) -> 
   }
 
   @route(one).next_meeting(@route(other), start)
+}
+
+// On this turn, no boat shares a square with another, or moves more than one square.
+pub spec fn Timetable.is_orderly_on(self, turn: Turn) -> Bool {
+  every one: Trader, other: Trader {
+    here = @position(one, turn)
+    next = @position(one, turn + 1)
+    (next == here or next.is_beside(here)) and (other == one or @position(other, turn) != here)
+  }
+}
+
+// Returns whether no boat ever jumps or collides. Everything repeats after two rounds.
+pub fn Timetable.is_orderly(self) -> Bool {
+  claim if result {
+    every turn in 0..Int.max_value() { @is_orderly_on(turn) }
+  }
+
+  for turn in 0..2 * round_turns {
+    invariant every done in 0..turn { @is_orderly_on(done) }
+
+    if not Trader.all.all(trader => @keeps_order(trader, turn)) { return false }
+  }
+
+  prove every turn in 2 * round_turns..Int.max_value() { @is_orderly_on(turn) } by {
+    earlier = round_turns + turn % round_turns
+    prove @is_orderly_on(earlier)
+    prove every trader: Trader {
+      @position(trader, turn) == @position(trader, earlier)
+        and @position(trader, turn + 1) == @position(trader, earlier + 1)
+    }
+  }
+
+  true
+}
+
+fn Timetable.keeps_order(self, trader: Trader, turn: Turn) -> Bool {
+  here = @position(trader, turn)
+  here.distance(@position(trader, turn + 1)) <= 1
+    and Trader.all.all(other => other == trader or @position(other, turn) != here)
 }
 
 pub data Meeting { trader: Trader, turn: Turn }
