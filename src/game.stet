@@ -22,6 +22,13 @@ pub type Game {
   wait_count: Int = 0,
   has_quit: Bool = false,
 }
+  // There's one state to go back to for each real pass, and it has the favors from before that
+  // pass.
+  claim @before_passes.size == @errand.favors.size
+  claim every index, before in @before_passes { before.favors == @errand.favors[..index] }
+
+  // Nothing that the player does changes a route.
+  claim every method { identical(@puzzle, old @puzzle) }
 
 pub fn Game.new(take puzzle: Puzzle, palette: Palette) -> Game { Game { puzzle, palette } }
 
@@ -45,11 +52,8 @@ pub fn Game.respond(edit self, line: Str) -> List<Text> {
     :boats => reports.boats(@puzzle.timetable, @errand)
     :route => @route(command.boat else @errand.carrier())
     :map => @scene(map.key())
-    :undo => @go_back_to(@before_passes.pop() else Errand.new())
-    :start => {
-      @before_passes.clear()
-      @go_back_to(Errand.new())
-    }
+    :undo => @go_back_to(@before_passes.last() else Errand.new())
+    :start => @go_back_to(Errand.new())
     :clue => paragraph(@clue())
     :help =>
       Verb.all.map(verb => "  {verb.usage.pad_end(14)}{verb.meaning}") + paragraph(help_notes)
@@ -100,11 +104,51 @@ fn Game.route(self, trader: Trader) -> List<Text> {
 
 // Returns the next meeting, from `start` on, with each boat that could take you.
 fn Game.offers(self, start: Turn) -> List<Meeting> {
+  claim every offer in result { offer.turn >= start and @can_take(offer.trader, offer.turn) }
+  claim every trader: Trader, turn: Turn {
+    if turn >= start and @can_take(trader, turn) {
+      any offer in result { offer.trader == trader and offer.turn <= turn }
+    }
+  }
+
+  claim result.all_distinct(offer => offer.trader)
+  claim every offer in result { result[0].turn <= offer.turn }
+
   meetings = @puzzle.timetable.meetings(@errand.carrier(), start)
   meetings.filter(meeting => @errand.has_favor(meeting.trader))
 }
 
+// The rule for a pass, as the spec gives it.
+spec fn Game.can_take(self, trader: Trader, turn: Turn) -> Bool {
+  @puzzle.timetable.are_side_by_side(@errand.carrier(), trader, turn)
+    and not @errand.favors.has(trader)
+}
+
+// The trader can take you, and was either named, or is the only one who can.
+spec fn Game.is_receiver(self, named: Trader?, trader: Trader) -> Bool {
+  @can_take(trader, @errand.turn) and match named {
+    some(name) => trader == name
+    none => every other: Trader { other == trader or not @can_take(other, @errand.turn) }
+  }
+}
+
+// This is the game after one pass to the trader, which can be undone.
+spec fn Game.is_one_pass_after(self, before: Game, trader: Trader) -> Bool {
+  @errand.favors == before.errand.favors + [trader]
+    and @errand.turn == before.errand.turn + 1
+    and identical(@before_passes, before.before_passes + [before.errand])
+}
+
 fn Game.pass(edit self, named: Trader?) -> List<Text> {
+  claim every trader: Trader {
+    if (old self).is_receiver(named, trader) { @is_one_pass_after(old self, trader) }
+  }
+
+  // A refused pass costs nothing.
+  claim if every trader: Trader { not (old self).is_receiver(named, trader) } {
+    identical(self, old self)
+  }
+
   if named is some(receiver) { return @pass_to(receiver) }
   match @offers(@errand.turn).filter(offer => offer.turn == @errand.turn) {
     [] => paragraph("No boat with a favor is alongside. `next` waits for one.")
@@ -114,6 +158,12 @@ fn Game.pass(edit self, named: Trader?) -> List<Text> {
 }
 
 fn Game.pass_to(edit self, receiver: Trader) -> List<Text> {
+  claim if (old self).can_take(receiver, old @errand.turn) {
+    @is_one_pass_after(old self, receiver)
+  } else {
+    identical(self, old self)
+  }
+
   before = @errand
   @errand.pass(@puzzle.timetable, receiver) catch refusal {
     if receiver == before.carrier() { return already_aboard(receiver) }
@@ -151,6 +201,15 @@ fn Game.wait_for(edit self, trader: Trader) -> List<Text> {
 }
 
 fn Game.wait_for_anybody(edit self) -> List<Text> {
+  // It doesn't wait past any chance of a pass, and stops at one.
+  claim every trader: Trader, turn: Turn {
+    if turn > old @errand.turn and (old self).can_take(trader, turn) {
+      old @errand.turn < @errand.turn <= turn
+    }
+  }
+
+  claim identical(self, old self) or any trader: Trader { @can_take(trader, @errand.turn) }
+
   offer = @offers(@errand.turn + 1).first()
     else return paragraph("No boat with a favor is coming, however long you wait.")
 
@@ -158,7 +217,10 @@ fn Game.wait_for_anybody(edit self) -> List<Text> {
 }
 
 fn Game.go_back_to(edit self, take errand: Errand) -> List<Text> {
+  proved require errand.favors.is_prefix_of(@errand.favors)
+
   if errand == @errand { return paragraph("Nothing has happened to you yet.") }
+  @before_passes.truncate(errand.favors.size)
   @errand = errand
   @scene("That didn't happen. Bread has a short memory.")
 }

@@ -67,8 +67,42 @@ pub data Meeting { trader: Trader, turn: Turn }
 
 // Returns this trader's next meeting with each of the others, if there's one, soonest first.
 pub fn Timetable.meetings(self, trader: Trader, start: Turn) -> List<Meeting> {
-  Trader.all
-    .filter_map(other => @next_meeting(trader, other, start)
-      .map(turn => Meeting { trader: other, turn }))
-    .sorted_by(meeting => meeting.turn)
+  claim every meeting in result {
+    meeting.turn >= start and @are_side_by_side(trader, meeting.trader, meeting.turn)
+  }
+
+  // Nobody is left out or listed twice.
+  claim every other: Trader, turn: Turn {
+    if turn >= start and @are_side_by_side(trader, other, turn) {
+      any meeting in result { meeting.trader == other and meeting.turn <= turn }
+    }
+  }
+
+  claim result.all_distinct(meeting => meeting.trader)
+  claim every later, meeting in result {
+    every earlier in result[..later] { earlier.turn <= meeting.turn }
+  }
+
+  var found = List<Meeting>()
+  for index, other in Trader.all {
+    invariant every meeting in found {
+      Int(meeting.trader) < index
+        and meeting.turn >= start
+        and @are_side_by_side(trader, meeting.trader, meeting.turn)
+    }
+
+    invariant every done: Trader, turn: Turn {
+      if Int(done) < index and turn >= start and @are_side_by_side(trader, done, turn) {
+        any meeting in found { meeting.trader == done and meeting.turn <= turn }
+      }
+    }
+
+    invariant found.all_distinct(meeting => meeting.trader)
+
+    if @next_meeting(trader, other, start) is some(turn) {
+      found.push(Meeting { trader: other, turn })
+    }
+  }
+
+  found.sorted_by(meeting => meeting.turn)
 }
