@@ -1,4 +1,4 @@
-// Small hand-made timetables for tests.
+// Small hand-made timetables, and other helpers for tests.
 import ./routes { Route, Square, round_turns }
 import ./timetable { Timetable }
 import ./traders { Trader }
@@ -19,4 +19,23 @@ pub fn moorings(picture: [Str]) -> Timetable {
   }
 
   Timetable { routes }
+}
+
+// Follows written moves, such as "east 3, stop 2", and adds the square after each turn.
+pub fn follow(written: Str, edit trail: List<Square>) {
+  for move in written.split_text(", ") {
+    (direction, some(count)) = move.cut(' ') else panic("a move has two words")
+    for _ in 0..(count.to_int() else panic("a move has a count")) {
+      var square = trail[trail.size - 1]
+      match direction {
+        "north" => square.y -= 1
+        "south" => square.y += 1
+        "east" => square.x += 1
+        "west" => square.x -= 1
+        else => expect direction == "stop"
+      }
+
+      trail.push(square)
+    }
+  }
 }

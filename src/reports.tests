@@ -1,25 +1,6 @@
-import ./fixtures { moored, moorings }
+import ./fixtures { follow, moored, moorings }
 import ./puzzle
 import ./routes { Square }
-
-// Follows written moves, such as "east 3, stop 2", and adds the square after each turn.
-fn follow(written: Str, edit trail: List<Square>) {
-  for move in written.split_text(", ") {
-    (direction, some(count)) = move.cut(' ') else panic("a move has two words")
-    for _ in 0..(count.to_int() else panic("a move has a count")) {
-      var square = trail[trail.size - 1]
-      match direction {
-        "north" => square.y -= 1
-        "south" => square.y += 1
-        "east" => square.x += 1
-        "west" => square.x -= 1
-        else => expect direction == "stop"
-      }
-
-      trail.push(square)
-    }
-  }
-}
 
 test "a boat goes exactly where its printed route says, round after round" {
   timetable = puzzle.deal(each(1, 2, 3)).timetable

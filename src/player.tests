@@ -1,0 +1,361 @@
+// A player who sees only what the game prints. They read every route on turn 0, keep their own
+// record of the errand, and check each reply against what those routes and the rules predict. They
+// use the errand and the planner, which are proved, and none of the code that writes the replies.
+import random
+import ./errand { Errand }
+import ./fixtures { follow }
+import ./game { Game }
+import ./planner
+import ./puzzle
+import ./routes { Route, Square, Turn, round_turns }
+import ./timetable { Timetable }
+import ./traders { Trader }
+
+type Player {
+  game: Game,
+  timetable: Timetable,
+  errand: Errand = Errand.new(),
+  before_passes: List<Errand> = [],
+}
+
+fn Player.new(seed: Int) -> Player {
+  var game = Game(puzzle.deal(seed), :plain), routes = List<Route>()
+  for trader in Trader.all {
+    reply = game.respond("route {trader.letter}")
+    trail = printed_trail(reply, trader, Errand.new())
+    var route = Route { round: [trail[0]; round_turns], opening: copy trail[..round_turns] }
+    for turn in 0..round_turns { route.round[turn] = trail[round_turns + turn] }
+    routes.push(route)
+  }
+
+  Player { game, timetable: Timetable { routes } }
+}
+
+fn name(trader: Trader) -> Text { "{trader.letter} {trader.called} ({trader.trade})" }
+
+fn letter(trader: Trader, errand: Errand) -> Char {
+  if errand.favors.has(trader) { trader.letter.lower_ascii() } else { trader.letter }
+}
+
+fn from_now(turns: Int) -> Text {
+  match turns {
+    0 => "now"
+    1 => "in 1 turn"
+    else => "in {turns} turns"
+  }
+}
+
+// Finds a boat on the map at the top of a reply.
+fn drawn_at(reply: [Text], trader: Trader, errand: Errand) -> Square {
+  sign = if trader == errand.carrier() { '@' } else { letter(trader, errand) }
+  for y, row in reply[1..16] {
+    if row.char_list().find(sign) is some(column) {
+      return Square { x: i16(column / 2), y: i16(y) }
+    }
+  }
+
+  panic("a boat isn't on the map")
+}
+
+// Returns where a reply to `route` says that the boat will be, for at least two rounds.
+fn printed_trail(reply: [Text], trader: Trader, errand: Errand) -> List<Square> {
+  text = reply[16..].join(" ")
+  heading = "{name(trader)}, from turn {errand.turn}: "
+  expect text.starts_with(heading)
+  (moves, _) = text[heading.size..].cut_text(", and around again every 24 turns.")
+  (first, rest) = moves.cut_text(". Then ")
+
+  var trail: List<Square> = [drawn_at(reply, trader, errand)]
+  follow(first, edit trail)
+  for _ in 0..2 { follow(rest else first, edit trail) }
+  trail
+}
+
+fn Player.are_alongside(self, one: Trader, other: Trader, turn: Turn) -> Bool {
+  @timetable.position(one, turn).distance(@timetable.position(other, turn)) == 1
+}
+
+// Returns the first turn when each other boat is alongside this one, soonest first.
+fn Player.first_meetings(self, trader: Trader, start: Turn) -> Map<Trader, Turn> {
+  var found = Map<Trader, Turn>()
+  for turn in start..start + 3 * round_turns {
+    for other in Trader.all {
+      if not found.has(other) and @are_alongside(trader, other, turn) { found[other] = turn }
+    }
+  }
+
+  found
+}
+
+// Returns the boats with a favor that are going to come alongside, soonest first.
+fn Player.offers(self, start: Turn) -> List<(Trader, Turn)> {
+  @first_meetings(@errand.carrier(), start)
+    .map((trader, turn) => (trader, turn))
+    .filter(((trader, _)) => not @errand.favors.has(trader))
+}
+
+fn Player.check_scene(self, reply: [Text]) {
+  errand = @errand
+  for trader in Trader.all {
+    expect drawn_at(reply, trader, errand) == @timetable.position(trader, errand.turn)
+  }
+
+  text = reply[16..].join(" ")
+  expect text.starts_with(
+    "Turn {errand.turn} | {if errand.is_change() { "Change," } else { "Loaf," }}"
+  )
+  expect text.contains(" ₦{errand.loaf.price().with_commas()} | With {name(errand.carrier())} ")
+  expect text.contains("You are home:") == errand.is_home()
+  expect text.contains("`undo` takes back") == planner.is_stranded(@timetable, errand)
+  if errand.is_home() { @check_ending(text) } else { @check_prospects(reply[16..]) }
+}
+
+fn Player.check_prospects(self, lines: [Text]) {
+  expected = @first_meetings(@errand.carrier(), @errand.turn).map((trader, turn) => {
+    note = if @errand.favors.has(trader) {
+      ", but has no favor left"
+    } else if trader == :seller and not @errand.is_change() {
+      ", but save her for the change"
+    } else if turn == @errand.turn {
+      ": `pass {trader.letter}`"
+    } else {
+      ""
+    }
+
+    "  {name(trader)} is alongside {from_now(turn - @errand.turn)}{note}"
+  })
+
+  expect lines.filter(line => line.starts_with("  ")) == expected
+}
+
+fn Player.check_ending(self, text: Str) {
+  best = (planner.best_way_home(@timetable, Errand.new()) else panic("there's a round trip")).end
+  price = @errand.loaf.price()
+  expect text.contains(
+    "You are home: ₦{price.with_commas()}, in {@errand.turn} turns, on the strength of {@errand.favors.size} favors."
+  )
+
+  is_richest = price == best.loaf.price()
+  expect text.contains("could have brought ₦{best.loaf.price().with_commas()}.") == not is_richest
+  expect text.contains("done it in {best.turn} turns") == (is_richest and @errand.turn > best.turn)
+  expect text.contains("or brought it sooner") == (is_richest and @errand.turn == best.turn)
+}
+
+// Types a line that should be turned down with these words, and cost nothing.
+fn Player.is_told(edit self, line: Str, words: Str) {
+  before = @game
+  expect @game.respond(line).join(" ").contains(words)
+  expect @game == before
+}
+
+fn Player.pass(edit self, line: Str, receiver: Trader) {
+  if receiver == @errand.carrier() { return @is_told(line, "with {receiver.called} already") }
+  if @errand.favors.has(receiver) { return @is_told(line, "{receiver.called} has done you one") }
+  if not @are_alongside(@errand.carrier(), receiver, @errand.turn) {
+    return @is_told(line, "{receiver.called} isn't alongside")
+  }
+
+  @before_passes.push(@errand)
+  @errand.pass(@timetable, receiver)
+  @check_scene(@game.respond(line))
+}
+
+fn Player.pass_to_whoever(edit self) {
+  match @offers(@errand.turn).filter(((_, turn)) => turn == @errand.turn) {
+    [] => @is_told("pass", "No boat with a favor is alongside.")
+    [(only, _)] => @pass("pass", only)
+    else => @is_told("pass", "More than one boat could take you.")
+  }
+}
+
+fn Player.wait_until(edit self, line: Str, turn: Turn) {
+  turns = turn - @errand.turn
+  @errand.wait_until(turn)
+  reply = @game.respond(line)
+  @check_scene(reply)
+  expect reply.any(printed => printed.starts_with("{turns} turns go by.")) == (turns > 1)
+}
+
+fn Player.wait_for(edit self, trader: Trader) {
+  line = "wait {trader.letter}"
+  if trader == @errand.carrier() { return @is_told(line, "with {trader.called} already") }
+  match @first_meetings(@errand.carrier(), @errand.turn).get(trader) {
+    none => @is_told(line, "{trader.called} won't be coming alongside")
+    some(turn) if turn == @errand.turn => @is_told(line, "{trader.called} is alongside now.")
+    some(turn) => @wait_until(line, turn)
+  }
+}
+
+fn Player.wait_for_anybody(edit self) {
+  match @offers(@errand.turn + 1) {
+    [] => @is_told("next", "No boat with a favor is coming")
+    [(_, turn), ..] => @wait_until("next", turn)
+  }
+}
+
+fn Player.board(edit self, trader: Trader) {
+  @wait_for(trader)
+  @pass("pass {trader.letter}", trader)
+}
+
+fn Player.go_back(edit self, line: Str, errand: Errand) {
+  if errand == @errand { return @is_told(line, "Nothing has happened to you yet.") }
+  @errand = errand
+  @check_scene(@game.respond(line))
+}
+
+fn Player.follow_clue(edit self) {
+  plan = planner.best_way_home(@timetable, @errand)
+    else return @is_told("clue", "There's no way home from here.")
+
+  next = plan.handoffs[0]
+  @is_told(
+    "clue",
+    "{name(next.receiver)} can take you {from_now(next.turn - @errand.turn)}. That way, ₦{plan.end.loaf.price().with_commas()} gets home on turn {plan.end.turn}.",
+  )
+
+  @board(next.receiver)
+}
+
+// Returns the turns in a list such as "5-7, 20".
+fn listed_turns(list: Str) -> List<Int> {
+  var turns = List<Int>()
+  for span in list.split_text(", ") {
+    (first, last) = span.cut('-')
+    start = first.to_int() else panic("a span starts with a turn")
+    end = (last else first).to_int() else panic("a span ends with a turn")
+    for turn in start..=end { turns.push(turn) }
+  }
+
+  turns
+}
+
+fn Player.check_route(edit self, line: Str, trader: Trader) {
+  @is_told(line, name(trader))
+  reply = @game.respond(line)
+  now = @errand.turn
+  trail = printed_trail(reply, trader, @errand)
+  expect trail == List.filled_by(trail.size, index => @timetable.position(trader, now + index))
+
+  lines = reply.filter(printed => printed.starts_with("  Meets "))
+  others = @first_meetings(trader, now).keys()
+  expect lines.size == others.size
+  for index, other in others {
+    list = lines[index].trim_prefix("  Meets {letter(other, @errand)} {other.called} on turn ")
+    expect listed_turns(list) == List
+      .filled_by(48, later => now + later)
+      .filter(turn => @are_alongside(trader, other, turn))
+  }
+}
+
+fn Player.check_boats(edit self) {
+  @is_told("boats", "West to east.")
+  reply = @game.respond("boats")
+  for trader in Trader.all {
+    row = reply.first_where(line => line.contains("{trader.called} ("))
+      else panic("a boat is missing")
+    here = if trader == @errand.carrier() { "@" } else { " " }
+    expect row.starts_with("{here} {letter(trader, @errand)} {trader.called} ({trader.trade}) ")
+
+    for_ever = @first_meetings(trader, 10 * round_turns)
+    met = @first_meetings(trader, @errand.turn)
+      .map((other, _) => "{letter(other, @errand)}{if for_ever.has(other) { "" } else { "*" }}")
+    expect row.trim_end().ends_with("  {met.join(" ")}") or met.is_empty()
+  }
+}
+
+// Plays until they're home, with a mix of good moves, bad moves and mistakes.
+fn Player.wander(edit self, seed: Int, steps: Int) {
+  var rng = random.new(seed)
+  @check_scene(@game.opening())
+  for _ in 0..steps {
+    anybody = Trader.all[rng.below(Trader.all.size)]
+    match rng.below(20) {
+      0..=5 => @follow_clue()
+      6 | 7 => if rng.choice(@offers(@errand.turn)) is some((trader, _)) { @board(trader) }
+      8 => @pass("pass {anybody.letter}", anybody)
+      9 => @pass_to_whoever()
+      10 => @wait_until("", @errand.turn + 1)
+      11 => @wait_for(anybody)
+      12 => @wait_for_anybody()
+      13 | 14 => @go_back("undo", @before_passes.pop() else Errand.new())
+      15 => @check_route("route {anybody.letter}", anybody)
+      16 => @check_route("route", @errand.carrier())
+      17 => @check_boats()
+      18 => @check_scene(@game.respond("map"))
+      else => if rng.below(4) == 0 {
+        @before_passes.clear()
+        @go_back("start", Errand.new())
+      }
+    }
+
+    expect @game.is_over() == @errand.is_home()
+    if @game.is_over() { return }
+  }
+}
+
+test "every reply agrees with the routes that were printed on turn 0" (seed: Int) {
+  set_time_limit(120s)
+  var player = Player(seed)
+  player.wander(seed, 100)
+}
+
+// Chance may not bring about the cases below, so each has a test of its own.
+
+test "plain pass doesn't choose between two boats" {
+  var player = Player(2), choices = 0
+  while not player.errand.is_home() {
+    var idler = copy player
+    for turn in player.errand.turn + 1..=player.errand.turn + round_turns {
+      idler.wait_until("wait", turn)
+      if idler.offers(turn).count(((_, first)) => first == turn) > 1 {
+        idler.is_told("pass", "More than one boat could take you. Say which.")
+        choices += 1
+      }
+    }
+
+    player.follow_clue()
+  }
+
+  expect choices > 0
+}
+
+test "undo takes back the last real pass, whatever has been refused since" {
+  var player = Player(1)
+  player.board(:beans)
+  player.wait_for(:nets)
+  before = player.errand
+  player.pass_to_whoever()
+  for trader in [Trader.beans, :nets, :customer] { player.pass("pass {trader.letter}", trader) }
+  expect player.errand.favors == [:beans, :nets]
+  player.go_back("undo", before)
+}
+
+test "the ending doesn't call a slower trip the best" {
+  var player = Player(1)
+  while not player.errand.is_change() { player.follow_clue() }
+  for _ in 0..round_turns { player.wait_until("wait", player.errand.turn + 1) }
+  while not player.errand.is_home() { player.follow_clue() }
+  expect player.game.respond("map").join(" ").contains("one could have done it in 178 turns.")
+}
+
+test "the ending doesn't call a poorer trip the best" {
+  var player = Player(1)
+  deliveries = planner.ways_to_destination(player.timetable, player.errand)
+  poorest = deliveries
+      .filter(way => not planner.is_stranded(player.timetable, way.end))
+      .min_by(way => way.end.loaf.price())
+    else panic("there's a round trip")
+
+  for handoff in poorest.handoffs { player.board(handoff.receiver) }
+  while not player.errand.is_home() { player.follow_clue() }
+  expect player.game.respond("map").join(" ").contains("Another loaf could have brought ₦1,900.")
+}
+
+test "a clue's price and turn come true" {
+  var player = Player(each(1, 2, 3))
+  clue = player.game.respond("clue").join(" ")
+  while not player.errand.is_home() { player.follow_clue() }
+  price = player.errand.loaf.price().with_commas()
+  expect clue.ends_with("₦{price} gets home on turn {player.errand.turn}.")
+}
