@@ -23,3 +23,9 @@ test "every verb can be given in full or by its first letter" {
   verb = each(Verb.all)
   expect parse(each("{verb.name}", "{verb.name[..1]}")) == Command { verb }
 }
+
+test "hint, restart and a question mark are other words for commands" {
+  expect parse("hint") == Command { verb: :clue }
+  expect parse("restart") == Command { verb: :start }
+  expect parse("?") == Command { verb: :help }
+}

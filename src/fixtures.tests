@@ -8,8 +8,8 @@ pub fn moored(x: Int, y: Int) -> Route {
 }
 
 // Moors each boat where its letter is in the picture, and the rest far from everybody.
-pub fn moorings(picture: [Str]) -> Timetable {
-  var routes = Trader.all.map(trader => moored(2 * Int(trader), 100))
+pub fn moorings(picture: [Str], far_row: Int = 100) -> Timetable {
+  var routes = Trader.all.map(trader => moored(2 * Int(trader), far_row))
   for y, row in picture {
     for x, letter in row.char_list() {
       if Trader.all.find_where(trader => trader.letter == letter) is some(index) {

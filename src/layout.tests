@@ -28,3 +28,12 @@ test "the customer is always on the far side of the map" (seed: Int) {
     expect timetable.position(:customer, turn).x - timetable.position(:seller, turn).x > 25
   }
 }
+
+test "only the seller has an opening, which takes 16 turns and stays off her round" (seed: Int) {
+  timetable = timetable_for(seed)
+  for trader in Trader.all {
+    route = timetable.route(trader)
+    expect route.opening.size == if trader == :seller { 16 } else { 0 }
+    expect route.opening.all(square => not route.round.has(square))
+  }
+}

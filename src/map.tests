@@ -1,4 +1,15 @@
+import ./fixtures { moorings }
 import ./puzzle
+
+fn arrow_for(here: Square, next: Square) -> Text {
+  match (Int(next.x - here.x), Int(next.y - here.y)) {
+    (1, 0) => ">"
+    (-1, 0) => "<"
+    (0, 1) => "v"
+    (0, -1) => "^"
+    else => "."
+  }
+}
 
 test "each boat is drawn where it is, with its favor and its next move" {
   dealt = puzzle.deal(1)
@@ -13,14 +24,7 @@ test "each boat is drawn where it is, with its favor and its next move" {
       here = dealt.timetable.position(trader, errand.turn)
       next = dealt.timetable.position(trader, errand.turn + 1)
       letter = if errand.favors.has(trader) { trader.letter.lower_ascii() } else { trader.letter }
-      arrow = match (Int(next.x - here.x), Int(next.y - here.y)) {
-        (1, 0) => ">"
-        (-1, 0) => "<"
-        (0, 1) => "v"
-        (0, -1) => "^"
-        else => "."
-      }
-
+      arrow = arrow_for(here, next)
       shown = rows[here.y][2 * here.x..2 * here.x + 2]
       expect shown == if trader == handoff.receiver { "@{arrow}" } else { "{letter}{arrow}" }
     }
@@ -57,4 +61,30 @@ test "a traced route marks the squares that the boat will visit, and no others" 
       expect is_marked == (future.has(square) and not boats.has(square))
     }
   }
+}
+
+test "a traced square shows the way that the boat leaves it, and whether it stops there" {
+  timetable = puzzle.deal(1).timetable
+  trader = each(Trader.all)
+  traced = draw(timetable, Errand.new(), :plain, traced: trader)
+  boats = Trader.all.map(boat => timetable.position(boat, 0))
+  for turn in 1..2 * round_turns {
+    here = timetable.position(trader, turn)
+    next = timetable.position(trader, turn + 1)
+    if next == here or boats.has(here) { continue }
+    dot = if timetable.position(trader, turn - 1) == here { "." } else { " " }
+    expect traced[here.y][2 * here.x..2 * here.x + 2] == "{dot}{arrow_for(here, next)}"
+  }
+}
+
+test "the colors show your canoe, your destination and who has a favor" {
+  timetable = moorings(["SKZF"], far_row: 10)
+  var errand = Errand.new()
+  errand.pass(timetable, :nets)
+  expect draw(timetable, errand, :colored)[0]
+    .starts_with("\u{1b}[30;47mS.\u{1b}[30;45m@.\u{1b}[30;42mZ.\u{1b}[30;47mF.")
+
+  errand.pass(timetable, :customer)
+  expect draw(timetable, errand, :colored)[0]
+    .starts_with("\u{1b}[30;42mS.\u{1b}[37;40mk.\u{1b}[30;45m@.\u{1b}[30;47mF.")
 }

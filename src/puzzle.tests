@@ -46,3 +46,15 @@ test "a map isn't worth playing if a quickest delivery is safe, even in a tie" {
 test "a map isn't worth playing without a way out, or without a way back" {
   expect not is_worth_playing(moorings([each("S.Z", "SKZ")]))
 }
+
+// Players pass seeds on, so this should only change on purpose. README.md's examples use seed 1.
+test "a seed gives the same map as it always has" {
+  expect summary(1) == "B1 K8 P29 N47 W69 R81 F102 Z120 C128 D144 A154 T166 S177"
+  expect summary(39) == "G23 K33 N43 B48 A55 Z62 T67 P73 R90 D107 W128 S137"
+  expect summary(-1) == "A15 N23 D31 C49 F62 Z76 G91 B101 R114 K130 S144"
+}
+
+fn summary(seed: Int) -> Text {
+  best = deal(seed).best
+  best.handoffs.map(handoff => "{handoff.receiver.letter}{handoff.turn}").join(" ")
+}

@@ -55,3 +55,38 @@ test "a loaf is warned off the seller, and the change is sent to her" {
     == ["  S Mama Senami (bread) is alongside now, but save her for the change"]
   expect prospects(timetable, change) == ["  S Mama Senami (bread) is alongside now: `pass S`"]
 }
+
+test "the list of boats gives each cargo's effect" {
+  lines = boats(moorings([]), Errand.new())
+  for trader in Trader.all {
+    expected = match trader {
+      :school => "shorter -₦150"
+      :fish => "smoked -₦400"
+      :water => "damp -₦300"
+      :timber => "flatter -₦200"
+      :provisions => "bagged: no smoke, damp"
+      :corn => "warm +₦100, dries"
+      :beans => "with beans +₦300"
+      else => ""
+    }
+
+    expect lines.any(
+      line => line[2..].trim_end() == "{label(trader).pad_end(32)}{expected}".trim_end()
+    )
+  }
+}
+
+test "the list of boats goes from west to east" {
+  lines = boats(moorings(["WZPFTSKARBNCGD"]), Errand.new())
+  expect lines[1..15].map(line => "{line[2..3]}").join("") == "WZPFTSKARBNCGD"
+}
+
+test "the status line has the loaf's marks, and only the price of the change" {
+  timetable = moorings(["STFZ"])
+  var errand = Errand.new()
+  errand.pass(timetable, :school)
+  errand.pass(timetable, :fish)
+  expect status(errand) == "Turn 2 | Loaf, shorter, smoked, ₦950 | With F Folake (smoked fish)"
+  errand.pass(timetable, :customer)
+  expect status(errand) == "Turn 3 | Change, ₦950 | With Z Mr. Zosu (boat repairs)"
+}

@@ -10,3 +10,9 @@ printf 'next\npass\nquit\n' | NO_COLOR=1 "$PROGRAM" 1 > plain
 sed "s/$escape\[[0-9;]*m//g" colored | diff - plain
 
 "$PROGRAM" --help | grep -q usage
+
+# A folder can't be read as input.
+status=0
+"$PROGRAM" 1 < . > output 2> errors || status=$?
+test "$status" -eq 2
+grep -q '^bread: ' errors
