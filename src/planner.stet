@@ -51,11 +51,13 @@ pub fn ways_to_destination(timetable: Timetable, errand: Errand) -> List<Plan> {
   ways
 }
 
+// Adds each way of going on from the plan to the destination.
 fn extend(timetable: Timetable, plan: Plan, destination: Trader, edit ways: List<Plan>) {
   proved require if plan.end.carrier() == destination {
     plan.end.has_favor(:seller) == (destination != :seller)
   }
 
+  // What's added is real.
   claim every found in ways[(old ways).size..] {
     found.end.carrier() == destination and (destination == :seller or found.end.has_favor(:seller))
   }
@@ -66,6 +68,7 @@ fn extend(timetable: Timetable, plan: Plan, destination: Trader, edit ways: List
     }
   }
 
+  // Nothing is lost or missed.
   claim (old ways).is_prefix_of(ways)
   claim every way: List<Handoff> {
     if is_leg(timetable, plan.end, way, destination) {
@@ -83,7 +86,6 @@ fn extend(timetable: Timetable, plan: Plan, destination: Trader, edit ways: List
   if not here.has_favor(:seller) { return }
 
   for index, receiver in Trader.all {
-    invariant (old ways).is_prefix_of(ways)
     invariant every way: List<Handoff> {
       if is_leg(timetable, here, way, destination) and Int(way[0].receiver) < index {
         any found in ways { found.is_as_good_as(here, way) }
@@ -159,10 +161,6 @@ fn ways_home(timetable: Timetable, errand: Errand) -> List<Plan> {
 
   var trips = List<Plan>()
   for index, out in ways {
-    invariant every trip in trips {
-      trip.starts_from(timetable, errand) and is_way_home(timetable, errand, trip.handoffs)
-    }
-
     invariant every way: List<Handoff> {
       if is_way_home(timetable, errand, way)
           and (any done in ways[..index] { done.is_as_good_as(errand, way[..steps_out(way)]) }) {

@@ -142,6 +142,7 @@ fn is_safe(timetable: Timetable, delivery: Plan) -> Bool {
       is_leg(timetable, delivery.end, way[steps_out(way)..], :seller)
     }
   } by {
+    // This delivery is no later, so the change can wait for the rest of that way.
     rest_of_way(timetable, Errand.new(), way, steps_out(way), delivery.end)
   }
 
@@ -167,6 +168,5 @@ proof fn price_gets_home(timetable: Timetable, delivery: Plan, back: [Handoff]) 
 
   // A way has to fit in a List, and does since nobody is in it twice.
   pigeonhole(way, handoff => handoff.receiver, Trader.all)
-  prove favors_after(Errand.new(), way) == favors_after(delivery.end, back)
   change_keeps_its_worth(delivery.end.favors, back.map(handoff => handoff.receiver))
 }

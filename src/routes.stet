@@ -76,9 +76,10 @@ pub fn Route.next_meeting(self, other: Route, start: Turn) -> Turn? {
   prove every turn: Turn {
     if turn >= start + 2 * round_turns { not @at(turn).is_beside(other.at(turn)) }
   } by {
+    // This boat repeats an earlier turn, on which the loop found the two apart.
     repeats(self, start, turn)
 
-    // Both boats repeat the same earlier turn, on which the loop found them apart.
+    // So does the other, and it's the same turn.
     repeats(other, start, turn)
   }
 

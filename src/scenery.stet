@@ -12,11 +12,7 @@ pub fn Scenery.new(timetable: Timetable) -> Scenery {
   claim every trader: Trader, turn: Turn { result.at(timetable.position(trader, turn)) == :channel }
 
   var is_channel = List.filled(map_width, List.filled(map_height, false))
-  for index, route in timetable.routes {
-    invariant every done in timetable.routes[..index] {
-      covers(is_channel, done.round) and covers(is_channel, done.opening)
-    }
-
+  for route in timetable.routes {
     dig(edit is_channel, route.round)
     dig(edit is_channel, route.opening)
   }
@@ -40,14 +36,7 @@ fn dig(edit is_channel: List<List<Bool>>, squares: [Square]) {
     if is_dug(old is_channel, square) { is_dug(is_channel, square) }
   }
 
-  for index, square in squares {
-    invariant is_channel.size == (old is_channel).size and covers(is_channel, squares[..index])
-    invariant every other: Square {
-      if is_dug(old is_channel, other) { is_dug(is_channel, other) }
-    }
-
-    is_channel[square.x][square.y] = true
-  }
+  for square in squares { is_channel[square.x][square.y] = true }
 }
 
 pub fn Scenery.at(self, square: Square) -> Ground { @columns[square.x][square.y] }

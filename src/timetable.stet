@@ -48,10 +48,6 @@ pub fn Timetable.is_orderly(self) -> Bool {
   prove every turn in 2 * round_turns..Int.max_value() { @is_orderly_on(turn) } by {
     earlier = round_turns + turn % round_turns
     prove @is_orderly_on(earlier)
-    prove every trader: Trader {
-      @position(trader, turn) == @position(trader, earlier)
-        and @position(trader, turn + 1) == @position(trader, earlier + 1)
-    }
   }
 
   true
@@ -96,8 +92,6 @@ pub fn Timetable.meetings(self, trader: Trader, start: Turn) -> List<Meeting> {
         any meeting in found { meeting.trader == done and meeting.turn <= turn }
       }
     }
-
-    invariant found.all_distinct(meeting => meeting.trader)
 
     if @next_meeting(trader, other, start) is some(turn) {
       found.push(Meeting { trader: other, turn })

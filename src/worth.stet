@@ -44,18 +44,4 @@ pub spec fn worth_after(favors: [Trader]) -> Int {
 pub proof fn change_keeps_its_worth(favors: [Trader], more: [Trader]) {
   require favors.has(:customer) and every trader in more { not favors.has(trader) }
   claim worth_after(favors + more) == worth_after(favors)
-
-  prove every trader: Trader {
-    if trader != :customer {
-      carried_loaf(favors + more, trader) == carried_loaf(favors, trader)
-    }
-  }
-
-  prove every first: Trader, second: Trader {
-    if favors.has(second) {
-      comes_before(favors + more, first, second) == comes_before(favors, first, second)
-    }
-  }
-
-  prove every mark: Mark { is_marked(favors + more, mark) == is_marked(favors, mark) }
 }
