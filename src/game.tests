@@ -147,3 +147,17 @@ test "the narrator doesn't repeat a remark on the next wait, whatever the turn" 
   game.errand.wait_until(7)
   expect first.contains("It is your main skill.") and not game.say("wait").contains("main skill")
 }
+
+test "a pass is narrated as the loaf was before it" {
+  var game = new_game()
+  expect game.ride("BKPNW").contains("The bag takes care of it.")
+  expect game.ride("RFZ").contains("He counts out ₦1,900 in small notes")
+  expect game.ride("C").contains("Chidi could have sent you by phone")
+}
+
+test "help lists every command, and map explains the map" {
+  var game = new_game()
+  lines = game.respond("help")
+  expect Verb.all.all(verb => lines.any(line => line.starts_with("  {verb.name}")))
+  expect game.say("map").contains("@ is the canoe you're in.")
+}

@@ -237,6 +237,17 @@ fn Player.check_route(edit self, line: Str, trader: Trader) {
   trail = printed_trail(reply, trader, @errand)
   expect trail == List.filled_by(trail.size, index => @timetable.position(trader, now + index))
 
+  // The map traces this boat, and no other.
+  plain = @game.respond("map")
+  for y in 0..15 {
+    for x in 0..36 {
+      square = Square { x: i16(x), y: i16(y) }
+      is_traced = reply[1 + y][2 * x..2 * x + 2] != plain[1 + y][2 * x..2 * x + 2]
+      has_boat = Trader.all.any(boat => @timetable.position(boat, now) == square)
+      expect is_traced == (trail.has(square) and not has_boat)
+    }
+  }
+
   lines = reply.filter(printed => printed.starts_with("  Meets "))
   others = @first_meetings(trader, now).keys()
   expect lines.size == others.size
@@ -358,4 +369,10 @@ test "a clue's price and turn come true" {
   while not player.errand.is_home() { player.follow_clue() }
   price = player.errand.loaf.price().with_commas()
   expect clue.ends_with("₦{price} gets home on turn {player.errand.turn}.")
+}
+
+test "any boat's route can be inspected partway through the errand" {
+  var player = Player(1)
+  player.board(:beans)
+  for trader in Trader.all { player.check_route("route {trader.letter}", trader) }
 }
