@@ -33,20 +33,38 @@ a warm brazier raise it, and a nylon bag keeps off smoke and damp. The ending co
 brought home, and how soon, with the best that the map allows.
 
 ## How sure it is
-**Proved**
-- A pass works exactly when the two boats' squares share an edge and the receiver still has a favor.
-  A refused pass changes nothing, and waiting changes only the turn.
-- Nobody does two favors in one errand.
-- A pass makes you the change exactly when it's to the customer, and gets you home exactly when it
-  takes the change to the seller. Nothing after delivery alters your worth, which is always above 0.
-- When the game works out two boats' next meeting, they really are side by side then, and not
-  sooner. If it finds none, they never meet. Printing it is only tested.
+The claims say what a way home is in src/ways.stet, and what a loaf is worth in src/worth.stet. They
+cover calls that return, so they don't rule out a crash. They take a boat's place on each turn from
+`Route.at`, which is only tested, and they stop short of the text that's read and printed.
 
-**Checked on every run**
-- A map is dealt only after a round trip on it has been replayed by the real rules. It's proved that
-  no map skips this check. A seed that finds no map in 200 layouts gets seed 0's, which is tested.
+**Proved, for any routes**
+- A pass works exactly when the two boats' squares share an edge and the receiver still has a favor.
+  With no boat named, it works exactly when just one could take you. A refused pass changes nothing,
+  not even what there is to undo, and waiting changes nothing in the errand but the turn.
+- Nobody does two favors in one errand. Only `undo` and `start` give them back, which is tested.
+- A pass makes you the change exactly when it's to the customer, and gets you home exactly when it
+  takes the change to the seller.
+- Your marks and your price follow from the order of the boats, by the rules for each cargo. Nothing
+  after delivery alters your worth, which is always above 0.
+- No command changes a route, and no house is built on one.
+- When the game works out two boats' next meeting, they really are side by side then, and not
+  sooner. If it finds none, they never meet. `next` stops at the first later turn when a pass works.
+- You're never told that you're stranded while there's a way home, however long it would take.
+- The way home that's worked out for a clue, or for the ending, can really be played. No other
+  brings more, or the same sooner, and if none is found, there is none. Choosing what to say about
+  it is only tested.
+
+**Checked whenever a map is dealt**
+
+It's proved that no map skips these checks, and that passing them means what's said here.
+- It has a round trip.
+- It has round trips at three or more prices, and none of them makes the quickest delivery.
+- No boat jumps or shares a square with another, on any turn.
 
 **Only tested**
-- Boats follow their printed routes, move a square at a time, and never collide or cross a house.
-- Clues, the best trip and being stranded agree with playing every move on every turn, on small maps.
-- The prices, the drawing, the narration, the commands and undo.
+- That every seed gets a map, and always the same one. A seed that finds none in 200 layouts gets
+  seed 0's. A script wins 103 seeds through the built program.
+- That what's printed is true. A model player (src/player.tests) reads the routes on turn 0, and
+  checks later maps, routes, waits, refusals, clues and endings against them.
+- That boats stay on the map, and that the seller moves for good.
+- Reading commands, `undo` and `start`, the colors, the narration and the exit codes.
