@@ -161,3 +161,18 @@ test "help lists every command, and map explains the map" {
   expect Verb.all.all(verb => lines.any(line => line.starts_with("  {verb.name}")))
   expect game.say("map").contains("@ is the canoe you're in.")
 }
+
+test "a boat alongside takes you when it's named as the help names it" {
+  var game = new_game()
+  _ = game.say("wait K")
+  _ = game.say("pass to boat K")
+  expect game.errand.favors == [:nets]
+}
+
+test "asking for a canoe doesn't spend Nurse Amina's favor" {
+  var game = new_game()
+  _ = game.ride("T")
+  _ = game.say("wait A")
+  _ = game.say("pass to a canoe")
+  expect game.errand.favors == [:school]
+}
