@@ -13,6 +13,19 @@ test "every boat can be named" {
   expect parse("wait for {name}") == Command { verb: :wait, boat: trader }
 }
 
+test "any boat can be called a boat or a canoe" {
+  trader = each(Trader.all)
+  name = each("{trader.letter}", "{trader.called}", "{trader.trade}")
+  vessel = each("boat", "canoe")
+  line = each("pass to {vessel} {name}", "pass to the {trader.trade} {vessel}")
+  expect parse(line) == Command { verb: :pass, boat: trader }
+}
+
+test "words that fit every boat don't pick one" {
+  verb = each("pass", "pass to", "wait for", "route")
+  expect parse("{verb} {each("", "a", "the")} {each("boat", "canoe")}") fails :unknown_boat
+}
+
 test "a line that could mean several things, or nothing, is refused" {
   expect parse(each("swim", "pas f", "é")) fails :unknown_verb
   expect parse(each("pass x", "pass canoe", "pass f k", "pass to", "wait 3")) fails :unknown_boat
