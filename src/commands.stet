@@ -26,6 +26,9 @@ pub table Mistake | message: Str {
 
 const filler_words: List<Text> = ["to", "for", "the"]
 
+// These go for every boat, so they pick none, even though some trades have them in their names.
+const boat_words: List<Text> = ["boat", "canoe"]
+
 pub fn parse(line: Str) -> Command {
   lower = line.lower_ascii()
   words = lower.words().list()
@@ -34,9 +37,7 @@ pub fn parse(line: Str) -> Command {
   if words.size == 1 { return Command { verb } }
   if not verb.takes_boat { fail Mistake.extra_words }
 
-  names = words[1..].filter(word => not filler_words.has(word))
-  matches = Trader.all.filter(trader => names.all(name => answers_to(trader, name)))
-  [boat] = matches else fail Mistake.unknown_boat
+  boat = find_boat(words[1..]) else fail Mistake.unknown_boat
   Command { verb, boat }
 }
 
@@ -47,6 +48,31 @@ fn find_verb(word: Str) -> Verb? {
     "restart" => :start
     else => Verb.all.first_where(verb => verb.name == word or verb.name[..1] == word)
   }
+}
+
+fn find_boat(words: [Str]) -> Trader? {
+  names = names_in(words)
+  var matches = Trader.all.filter(trader => names.all(name => answers_to(trader, name)))
+
+  // Two traders do repairs, so "boat repairs" has to count as a whole.
+  if matches.size > 1 {
+    matches.retain(trader => words.join(" ").contains(trader.trade))
+  }
+
+  [only] = matches else return none
+  only
+}
+
+// Returns the words that say which boat is meant.
+fn names_in(words: [Str]) -> List<Text> {
+  var names = List<Text>()
+  for index, word in words {
+    // "Boat A" is Nurse Amina's, but "a boat" is anybody's.
+    is_article = word == "a" and words.get(index + 1) is some(next) and boat_words.has(next)
+    if not (is_article or filler_words.has(word) or boat_words.has(word)) { names.push(word) }
+  }
+
+  names
 }
 
 fn answers_to(trader: Trader, word: Str) -> Bool {
