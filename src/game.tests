@@ -176,3 +176,11 @@ test "asking for a canoe doesn't spend Nurse Amina's favor" {
   _ = game.say("pass to a canoe")
   expect game.errand.favors == [:school]
 }
+
+test "the customer answers to Mr Zosu without the period" {
+  var game = new_game()
+  _ = game.ride("BKPNWRF")
+  _ = game.say("wait Z")
+  _ = game.say("pass to Mr Zosu")
+  expect game.errand.is_change()
+}
