@@ -1,3 +1,5 @@
+import ./reports
+
 test "an empty line waits a turn" {
   expect parse(each("", "  ", "w", "wait", " WAIT ")) == Command { verb: :wait }
 }
@@ -19,6 +21,20 @@ test "any boat can be called a boat or a canoe" {
   vessel = each("boat", "canoe")
   line = each("pass to {vessel} {name}", "pass to the {trader.trade} {vessel}")
   expect parse(line) == Command { verb: :pass, boat: trader }
+}
+
+test "a name is understood as the game prints it, or with no punctuation" {
+  trader = each(Trader.all)
+  printed = each(reports.label(trader), "{trader.called}'s canoe", "{trader.called}.")
+  name = each(printed, printed.replace(".", "").replace("(", "").replace(")", ""))
+  expect parse("pass to {name}") == Command { verb: :pass, boat: trader }
+}
+
+test "two boats on one line are refused, however they're named" {
+  one = each(Trader.all)
+  other = each(Trader.all.filter(trader => trader != one))
+  name = each("{other.letter}", "{other.called}", reports.label(other))
+  expect parse("pass {each("{one.letter}", "{one.called}")} {name}") fails :unknown_boat
 }
 
 test "words that fit every boat don't pick one" {
