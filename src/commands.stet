@@ -37,7 +37,7 @@ pub fn parse(line: Str) -> Command {
   if words.size == 1 { return Command { verb } }
   if not verb.takes_boat { fail Mistake.extra_words }
 
-  boat = find_boat(words[1..]) else fail Mistake.unknown_boat
+  boat = find_boat(words[1..].map(word => unpunctuated(word))) else fail Mistake.unknown_boat
   Command { verb, boat }
 }
 
@@ -50,7 +50,7 @@ fn find_verb(word: Str) -> Verb? {
   }
 }
 
-fn find_boat(words: [Str]) -> Trader? {
+fn find_boat(words: [Text]) -> Trader? {
   names = names_in(words)
   var matches = Trader.all.filter(trader => names.all(name => answers_to(trader, name)))
 
@@ -64,7 +64,7 @@ fn find_boat(words: [Str]) -> Trader? {
 }
 
 // Returns the words that say which boat is meant.
-fn names_in(words: [Str]) -> List<Text> {
+fn names_in(words: [Text]) -> List<Text> {
   var names = List<Text>()
   for index, word in words {
     // "Boat A" is Nurse Amina's, but "a boat" is anybody's.
@@ -77,5 +77,9 @@ fn names_in(words: [Str]) -> List<Text> {
 
 fn answers_to(trader: Trader, word: Str) -> Bool {
   names = "{trader.letter} {trader.name} {trader.called} {trader.trade}".lower_ascii()
-  names.words().has(word)
+  names.words().any(name => unpunctuated(name) == word)
 }
+
+const punctuation = ascii_set(".()")
+
+fn unpunctuated(word: Str) -> Text { word.trim_chars(punctuation).trim_suffix("'s") }
