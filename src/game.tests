@@ -184,3 +184,11 @@ test "the customer answers to Mr Zosu without the period" {
   _ = game.say("pass to Mr Zosu")
   expect game.errand.is_change()
 }
+
+test "the change isn't told that the seller has left a place where she is" {
+  var game = Game(puzzle.deal(197), :plain)
+  reply = game.ride("GCABZ")
+  route = game.puzzle.timetable.route(:seller)
+  expect route.at(game.errand.turn) == route.at(game.before_passes[0].turn)
+  expect not reply.contains("is not where you left her")
+}
