@@ -157,7 +157,14 @@ fn Player.pass(edit self, line: Str, receiver: Trader) {
 
   @before_passes.push(@errand)
   @errand.pass(@timetable, receiver)
-  @check_scene(@game.respond(line))
+  reply = @game.respond(line)
+  @check_scene(reply)
+  expect reply.join(" ").contains("is not where you left her")
+    == (receiver == :customer and @has_seller_moved())
+}
+
+fn Player.has_seller_moved(self) -> Bool {
+  @timetable.position(:seller, @errand.turn) != @timetable.position(:seller, @before_passes[0].turn)
 }
 
 fn Player.pass_to_whoever(edit self) {
@@ -340,6 +347,18 @@ test "undo takes back the last real pass, whatever has been refused since" {
   for trader in [Trader.beans, :nets, :customer] { player.pass("pass {trader.letter}", trader) }
   expect player.errand.favors == [:beans, :nets]
   player.go_back("undo", before)
+}
+
+test "each delivery says truly whether the seller is where you left her" {
+  start = Player(each(49, 197))
+  var answers = Set<Bool>()
+  for delivery in planner.ways_to_destination(start.timetable, start.errand) {
+    var player = copy start
+    for handoff in delivery.handoffs { player.board(handoff.receiver) }
+    answers.add(player.has_seller_moved())
+  }
+
+  expect answers.size == 2
 }
 
 test "the ending doesn't call a slower trip the best" {
