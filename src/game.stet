@@ -174,7 +174,16 @@ fn Game.pass_to(edit self, receiver: Trader) -> List<Text> {
   }
 
   @before_passes.push(before)
-  @scene(narrator.handoff(before, @errand))
+  @scene(@narrate_pass(before))
+}
+
+fn Game.narrate_pass(self, before: Errand) -> Text {
+  story = narrator.handoff(before, @errand)
+  if @errand.carrier() != :customer { return story }
+
+  route = @puzzle.timetable.route(:seller)
+  left_at = route.at(@before_passes[0].turn)
+  "{story} {narrator.seller_whereabouts(left_at, route.at(@errand.turn))}"
 }
 
 fn already_aboard(trader: Trader) -> List<Text> {

@@ -191,4 +191,5 @@ test "the change isn't told that the seller has left a place where she is" {
   route = game.puzzle.timetable.route(:seller)
   expect route.at(game.errand.turn) == route.at(game.before_passes[0].turn)
   expect not reply.contains("is not where you left her")
+  expect reply.contains("has been all the way around since you left her.")
 }

@@ -2,7 +2,7 @@
 // are on the bread.
 import ./errand { Errand }
 import ./loaf { Loaf, Mark, full_price, mark_from }
-import ./routes { Turn }
+import ./routes { Square, Turn }
 import ./traders { Trader }
 
 pub fn naira(amount: Int) -> Text { "₦{amount.with_commas()}" }
@@ -84,7 +84,15 @@ fn delivery(loaf: Loaf) -> Text {
 
   "{receives_loaf(:customer)} {opinion} He counts out {naira(loaf.price())} in small notes, and"
     + " your point of view goes with them. You are now the change. What happens to the loaf is no"
-    + " longer your concern. Mama Senami (S) is not where you left her."
+    + " longer your concern."
+}
+
+pub fn seller_whereabouts(left_at: Square, now_at: Square) -> Text {
+  if now_at == left_at {
+    "Mama Senami (S) has been all the way around since you left her."
+  } else {
+    "Mama Senami (S) is not where you left her."
+  }
 }
 
 fn receives_change(trader: Trader) -> Text {
