@@ -33,6 +33,13 @@ test "a route lists every turn when a pass could be made" {
     == ["  Meets K Kossi on turn 0", "  Meets F Folake on turn 5-7, 20, 29-31, 44"]
 }
 
+test "a route doesn't cut its last meeting short" {
+  var errand = Errand.new()
+  errand.wait_until(6)
+  expect encounters(small_lagoon(), errand, :seller)
+    == ["  Meets F Folake on turn 6-7, 20, 29-31, 44, 53-55"]
+}
+
 test "the list of boats shows effects, used favors and meetings that won't come again" {
   var errand = Errand.new()
   expect boats(small_lagoon(), errand)
