@@ -260,8 +260,12 @@ fn Player.check_route(edit self, line: Str, trader: Trader) {
   expect lines.size == others.size
   for index, other in others {
     list = lines[index].trim_prefix("  Meets {letter(other, @errand)} {other.called} on turn ")
+
+    // It has every meeting that begins in the next two rounds, right to its end.
+    var end = now + 47
+    while @are_alongside(trader, other, end) { end += 1 }
     expect listed_turns(list) == List
-      .filled_by(48, later => now + later)
+      .filled_by(end - now, later => now + later)
       .filter(turn => @are_alongside(trader, other, turn))
   }
 }
@@ -394,4 +398,12 @@ test "any boat's route can be inspected partway through the errand" {
   var player = Player(1)
   player.board(:beans)
   for trader in Trader.all { player.check_route("route {trader.letter}", trader) }
+}
+
+test "a route's meetings are right on whichever turn it's inspected" {
+  var player = Player(1)
+  for turn in 1..2 * round_turns {
+    player.wait_until("wait", turn)
+    for trader in Trader.all { player.check_route("route {trader.letter}", trader) }
+  }
 }
