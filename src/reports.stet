@@ -83,14 +83,16 @@ pub fn itinerary(timetable: Timetable, trader: Trader, now: Turn) -> Text {
   "{label(trader)}, from turn {now}:{opening} {round}, and around again every {round_turns} turns."
 }
 
-// Lists the turns in the next two rounds when this boat is alongside each other one.
+// Lists this boat's meetings that begin in the next two rounds. A third shows when the last one
+// ends.
 pub fn encounters(timetable: Timetable, errand: Errand, trader: Trader) -> List<Text> {
-  turns = List.filled_by(2 * round_turns, index => errand.turn + index)
+  horizon = errand.turn + 2 * round_turns
+  turns = List.filled_by(3 * round_turns, index => errand.turn + index)
   timetable.meetings(trader, errand.turn).map(meeting => {
     other = meeting.trader
     spans = turns
       .chunks_by(turn => timetable.are_side_by_side(trader, other, turn))
-      .filter(span => timetable.are_side_by_side(trader, other, span[0]))
+      .filter(span => span[0] < horizon and timetable.are_side_by_side(trader, other, span[0]))
       .map(span => if span.size == 1 { "{span[0]}" } else { "{span[0]}-{span[span.size - 1]}" })
     "  Meets {letter(errand, other)} {other.called} on turn {spans.join(", ")}"
   })
