@@ -48,7 +48,8 @@ cover calls that return, so they don't rule out a crash. They take a boat's plac
   after delivery alters your worth, which is always above 0.
 - No command changes a route, and no house is built on one.
 - When the game works out two boats' next meeting, they really are side by side then, and not
-  sooner. If it finds none, they never meet. `next` stops at the first later turn when a pass works.
+  sooner. If it finds none, they never meet. `next` stops at the first later turn when a pass works,
+  and `wait F` at the first turn when F is alongside.
 - You're never told that you're stranded while there's a way home, however long it would take.
 - The way home that's worked out for a clue, or for the ending, can really be played. No other
   brings more, or the same sooner, and if none is found, there is none. Choosing what to say about
@@ -67,4 +68,5 @@ It's proved that no map skips these checks, and that passing them means what's s
 - That what's printed is true. A model player (src/player.tests) reads the routes on turn 0, and
   checks later maps, routes, waits, refusals, clues and endings against them.
 - That boats stay on the map, and that the seller moves for good.
-- Reading commands, `undo` and `start`, the colors, the narration and the exit codes.
+- Reading commands and choosing what each one runs, that looking and mistakes take no turn, `undo`
+  and `start`, the colors, the narration and the exit codes.

@@ -118,10 +118,13 @@ fn Game.offers(self, start: Turn) -> List<Meeting> {
   meetings.filter(meeting => @errand.has_favor(meeting.trader))
 }
 
+spec fn Game.is_alongside(self, trader: Trader, turn: Turn) -> Bool {
+  @puzzle.timetable.are_side_by_side(@errand.carrier(), trader, turn)
+}
+
 // The rule for a pass, as the spec gives it.
 spec fn Game.can_take(self, trader: Trader, turn: Turn) -> Bool {
-  @puzzle.timetable.are_side_by_side(@errand.carrier(), trader, turn)
-    and not @errand.favors.has(trader)
+  @is_alongside(trader, turn) and not @errand.favors.has(trader)
 }
 
 // The trader can take you, and was either named, or is the only one who can.
@@ -190,7 +193,16 @@ fn already_aboard(trader: Trader) -> List<Text> {
   paragraph("You are with {trader.called} already.")
 }
 
+// Nothing has changed in the errand but the turn, and there's the same to undo.
+spec fn Game.has_only_waited_since(self, before: Game) -> Bool {
+  @errand.favors == before.errand.favors
+    and identical(@errand.loaf, before.errand.loaf)
+    and identical(@before_passes, before.before_passes)
+}
+
 fn Game.wait_until(edit self, turn: Turn) -> List<Text> {
+  claim @has_only_waited_since(old self) and @errand.turn == turn
+
   turns = turn - @errand.turn
   @errand.wait_until(turn)
   remark = narrator.waited(turns, @errand, @wait_count)
@@ -199,6 +211,17 @@ fn Game.wait_until(edit self, turn: Turn) -> List<Text> {
 }
 
 fn Game.wait_for(edit self, trader: Trader) -> List<Text> {
+  claim @has_only_waited_since(old self)
+
+  // It stops at the first meeting, and costs nothing if there's none.
+  claim every turn: Turn {
+    if turn >= old @errand.turn and @is_alongside(trader, turn) {
+      old @errand.turn <= @errand.turn <= turn and @is_alongside(trader, @errand.turn)
+    }
+  }
+
+  claim identical(self, old self) or @is_alongside(trader, @errand.turn)
+
   carrier = @errand.carrier()
   if trader == carrier { return already_aboard(trader) }
   turn = @puzzle.timetable.next_meeting(carrier, trader, @errand.turn) else return paragraph(
@@ -210,6 +233,8 @@ fn Game.wait_for(edit self, trader: Trader) -> List<Text> {
 }
 
 fn Game.wait_for_anybody(edit self) -> List<Text> {
+  claim @has_only_waited_since(old self)
+
   // It doesn't wait past any chance of a pass, and stops at one.
   claim every trader: Trader, turn: Turn {
     if turn > old @errand.turn and (old self).can_take(trader, turn) {
