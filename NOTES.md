@@ -7,6 +7,11 @@
   one, like everybody else. A loaf that's handed back to the seller uses hers up, and the change
   then has no way home.
 - **Does the school take a slice of the change?** Here it doesn't. Cargo only affects bread.
+- **Does "bread" mean the seller or the player?** Here it's the seller's cargo, so `pass the bread`
+  hands a loaf back to her if she's alongside, and `pass the bread to K` is refused. It could be
+  ignored instead, which would leave her with only her letter and her name.
+- **Should `start` ask first?** Here a lone `s`, which is also the seller's letter, begins again at
+  once, and `undo` can't bring the errand back. It could need the whole word.
 
 ## Rules that must always hold
 1. A pass works exactly when the two boats are side by side and the receiver still has a favor to
@@ -31,7 +36,12 @@
 - I'm told that I'm stranded when my present destination is out of reach, or when the seller's favor
   is spent or would have to be on the way to the customer. Any other loaf that can't get home isn't
   told until delivery, unless it asks for a clue. Being stranded doesn't end the game.
-- Undo and clues cost nothing. `hint` and `restart` work for `clue` and `start`.
+- Undo and clues cost nothing. `hint` and `restart` work for `clue` and `start`. With no pass to take
+  back, `undo` goes back to turn 0.
+- Any boat may be called a boat or a canoe, but those words alone don't name one. Periods,
+  parentheses and "'s" around a name don't matter.
+- `route` lists the meetings that begin in the next 48 turns, each to its end.
+- On delivery I'm told that the seller isn't where I left her only if she's on another square.
 - The map is in color even in a pipe, unless `--plain` or NO_COLOR says otherwise.
 - Getting home, `quit` and the end of the input all exit with 0. A bad argument or unreadable input
-  exits with 2.
+  exits with 2, output that couldn't be written with 101, and a closed pipe with 141.
