@@ -1,12 +1,6 @@
 # Notes
 
 ## Open questions about the spec
-- **Which way does the change go?** Change usually goes from seller to customer, and the spec sends
-  it to the seller. Here it's the small money that the customer pays for the loaf.
-- **Do the seller and the customer have favors?** The rule for a pass has no exceptions, so each has
-  one, like everybody else. A loaf that's handed back to the seller uses hers up, and the change
-  then has no way home.
-- **Does the school take a slice of the change?** Here it doesn't. Cargo only affects bread.
 - **Does "bread" mean the seller or the player?** Here it's the seller's cargo, so `pass the bread`
   hands a loaf back to her if she's alongside, and `pass the bread to K` is refused. It could be
   ignored instead, which would leave her with only her letter and her name.
@@ -25,6 +19,10 @@
 6. The game never tells me that I'm stranded while there's still a way.
 
 ## Other rules
+- The change is the small money that the customer pays for the loaf.
+- The seller and the customer have one favor each, like everybody else. A loaf that's handed back to
+  the seller uses hers up, and the change then has no way home.
+- Cargo only affects bread, so the school takes no slice of the change.
 - A pass takes a turn, and the boats then move. Looking, mistakes and refused passes take none.
 - Boats that only touch at a corner aren't side by side.
 - Every round takes 24 turns. The seller spends the first 16 moving to hers, and never returns to
