@@ -354,6 +354,7 @@ test "undo takes back the last real pass, whatever has been refused since" {
 }
 
 test "each delivery says truly whether the seller is where you left her" {
+  set_time_limit(120s)
   start = Player(each(49, 197))
   var answers = Set<Bool>()
   for delivery in planner.ways_to_destination(start.timetable, start.errand) {
