@@ -193,3 +193,47 @@ test "the change isn't told that the seller has left a place where she is" {
   expect not reply.contains("is not where you left her")
   expect reply.contains("has been all the way around since you left her.")
 }
+
+test "`pass the bread` asks which boat, and doesn't hand you back to the seller" {
+  var game = Game(puzzle.deal(27), :plain)
+  _ = game.ride("R")
+  expect game.say("pass the bread") == "More than one boat could take you. Say which."
+  expect game.say("pass bread to T").contains("Turn 17 | Loaf, shorter, warm, ₦1,450 | With T ")
+}
+
+test "`pass the bread to K` hands you to Kossi" {
+  var game = new_game()
+  expect game.say("pass the bread") == "No boat with a favor is alongside. `next` waits for one."
+  _ = game.say("wait K")
+  line = each("pass the bread to K", "P me to Kossi.", "pass the change to K")
+  expect game.say(line).contains("Turn 15 | Loaf, ₦1,500 | With K Kossi (nets)")
+}
+
+test "a pass that says what's passed is still refused unless it names one boat" {
+  var game = new_game()
+  _ = game.say("wait K")
+  before = game
+  line = each("pass the bread to", "pass the bread to K P", "pass K the loaf", "wait for me")
+  expect game.say(line) == "There's no such boat. Name one by its letter, its trader or its cargo."
+  expect game == before
+}
+
+test "the bread boat is still the seller's" {
+  var game = Game(puzzle.deal(7), :plain)
+  expect game.say("pass the loaf").contains("Turn 1 | Loaf, shorter, ₦1,350 | With T ")
+  expect game.say("pass to the bread boat").contains("Turn 2 | Loaf, shorter, ₦1,350 | With S ")
+  _ = game.say("undo")
+  expect game.say("route bread").contains("S Mama Senami (bread), from turn 1:")
+}
+
+test "what's passed can be said at delivery, and all the way home" {
+  var game = new_game()
+  _ = game.ride("BKPNWRF")
+  _ = game.say("w z")
+  expect game.say("pass the bread to Mr. Zosu").contains("Turn 121 | Change, ₦1,900 | With Z ")
+  _ = game.say("w c")
+  expect game.say("pass the change to C").contains("Turn 129 | Change, ₦1,900 | With C ")
+  _ = game.ride("DAT")
+  _ = game.say("w s")
+  expect game.say("pass me to S Mama Senami (bread)").contains("You are home: ₦1,900, in 178 turns")
+}
