@@ -42,6 +42,50 @@ test "words that fit every boat don't pick one" {
   expect parse("{verb} {each("", "a", "the")} {each("boat", "canoe")}") fails :unknown_boat
 }
 
+// Returns the command or the mistake that a line is read as, which is all that the game sees of it.
+fn reading(line: Str) -> Text {
+  command = parse(line) catch mistake { return mistake.name }
+  "{command.verb} {command.boat?.name else ""}"
+}
+
+fn each_name_for_the_player() -> Text {
+  "{each("", "the ", "THE. ")}{each("bread", "loaf", "change", "me", "Bread.", "ME...")}"
+}
+
+test "saying what's passed doesn't change who gets it" {
+  start = "{each("pass", "P")} {each_name_for_the_player()}"
+  expect parse(start) == Command { verb: :pass }
+  for trader in Trader.all {
+    for name in ["{trader.letter}", "to the {trader.trade}", reports.label(trader)] {
+      expect parse("{start} {name}") == Command { verb: :pass, boat: trader }
+    }
+  }
+}
+
+type Word = to | the | a | boat | bread | loaf | change | me | s | k | senami | nets | swim
+
+test "saying what's passed doesn't change how the rest of any line is read" (words: List<Word>) {
+  player = each_name_for_the_player()
+  for size in 0..=min(words.size, 5) {
+    rest = words[..size].map(word => "{word.name}").join(" ")
+    expect reading("pass {player} {rest}") == reading("pass {rest}")
+  }
+}
+
+test "saying twice what's passed doesn't name the seller" {
+  expect parse(each("pass me the bread", "pass the loaf bread")) == Command { verb: :pass }
+}
+
+test "anywhere else, bread is the seller's cargo, and the player's other names mean nothing" {
+  start = each("pass to", "pass me to the", "pass S", "wait", "wait for the", "route", "r the")
+  expect parse("{start} bread").boat == :seller
+  expect parse("{start} {each("loaf", "change", "me")}") fails :unknown_boat
+}
+
+test "bread in parentheses or with a possessive is still the seller" {
+  expect parse(each("pass (bread)", "pass the bread's canoe")).boat == :seller
+}
+
 test "a line that could mean several things, or nothing, is refused" {
   expect parse(each("swim", "pas f", "é")) fails :unknown_verb
   expect parse(each("pass x", "pass canoe", "pass f k", "pass to", "wait 3")) fails :unknown_boat

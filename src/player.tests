@@ -16,6 +16,8 @@ type Player {
   timetable: Timetable,
   errand: Errand = Errand.new(),
   before_passes: List<Errand> = [],
+  // How they begin a pass, which should make no difference to it.
+  pass_words: Text = "pass",
 }
 
 fn Player.new(seed: Int) -> Player {
@@ -169,9 +171,9 @@ fn Player.has_seller_moved(self) -> Bool {
 
 fn Player.pass_to_whoever(edit self) {
   match @offers(@errand.turn).filter(((_, turn)) => turn == @errand.turn) {
-    [] => @is_told("pass", "No boat with a favor is alongside.")
-    [(only, _)] => @pass("pass", only)
-    else => @is_told("pass", "More than one boat could take you.")
+    [] => @is_told(@pass_words, "No boat with a favor is alongside.")
+    [(only, _)] => @pass(@pass_words, only)
+    else => @is_told(@pass_words, "More than one boat could take you.")
   }
 }
 
@@ -202,7 +204,7 @@ fn Player.wait_for_anybody(edit self) {
 
 fn Player.board(edit self, trader: Trader) {
   @wait_for(trader)
-  @pass("pass {trader.letter}", trader)
+  @pass("{@pass_words} {trader.letter}", trader)
 }
 
 fn Player.go_back(edit self, line: Str, errand: Errand) {
@@ -286,16 +288,21 @@ fn Player.check_boats(edit self) {
   }
 }
 
+const ways_to_say_pass: List<Text> = [
+  "pass", "pass the bread", "p loaf", "pass the change", "P me.",
+]
+
 // Plays until they're home, with a mix of good moves, bad moves and mistakes.
 fn Player.wander(edit self, seed: Int, steps: Int) {
   var rng = random.new(seed)
   @check_scene(@game.opening())
   for _ in 0..steps {
     anybody = Trader.all[rng.below(Trader.all.size)]
+    @pass_words = ways_to_say_pass[rng.below(ways_to_say_pass.size)]
     match rng.below(20) {
       0..=5 => @follow_clue()
       6 | 7 => if rng.choice(@offers(@errand.turn)) is some((trader, _)) { @board(trader) }
-      8 => @pass("pass {anybody.letter}", anybody)
+      8 => @pass("{@pass_words} {anybody.letter}", anybody)
       9 => @pass_to_whoever()
       10 => @wait_until("", @errand.turn + 1)
       11 => @wait_for(anybody)
