@@ -1,9 +1,6 @@
 # Notes
 
 ## Open questions about the spec
-- **Does "bread" mean the seller or the player?** Here it's the seller's cargo, so `pass the bread`
-  hands a loaf back to her if she's alongside, and `pass the bread to K` is refused. It could be
-  ignored instead, which would leave her with only her letter and her name.
 - **Should `start` ask first?** Here a lone `s`, which is also the seller's letter, begins again at
   once, and `undo` can't bring the errand back. It could need the whole word.
 
@@ -17,6 +14,7 @@
 5. I'm a loaf until the customer has me, and the change from then on. I only win by reaching the
    seller as the change.
 6. The game never tells me that I'm stranded while there's still a way.
+7. Saying what's being passed never changes who gets it.
 
 ## Other rules
 - The change is the small money that the customer pays for the loaf.
@@ -38,6 +36,9 @@
   back, `undo` goes back to turn 0.
 - Any boat may be called a boat or a canoe, but those words alone don't name one. Periods,
   parentheses and "'s" around a name don't matter.
+- A pass that says what's passed gets the reply that it would without those words, even if it says
+  so twice: `pass me the bread` is plain `pass`. Capitals and periods don't matter there, but
+  `pass (bread)` and `pass the bread's canoe` name the seller.
 - `route` lists the meetings that begin in the next 48 turns, each to its end.
 - On delivery I'm told that the seller isn't where I left her only if she's on another square.
 - The map is in color even in a pipe, unless `--plain` or NO_COLOR says otherwise.

@@ -24,6 +24,10 @@ or its cargo. On seed 1, try `boats`, `route K`, `wait K` and `pass K`.
 | `clue` | Gives the next pass on the best way home. |
 | `map`, `help`, `quit` | Shows the map with its key, lists the commands, or ends the game. |
 
+Straight after `pass`, the word `bread`, `loaf`, `change` or `me`, with or without `the`, means you.
+So `pass the bread` is plain `pass`, and `pass me to K` is `pass to K`. By her cargo, the seller
+needs `pass to bread`.
+
 On the map, `@` on magenta is your canoe, and your destination is green. Other boats are capitals
 on white while they have a favor to give, and small letters on black after that. The arrow is a
 boat's next move.
@@ -68,5 +72,6 @@ It's proved that no map skips these checks, and that passing them means what's s
 - That what's printed is true. A model player (src/player.tests) reads the routes on turn 0, and
   checks later maps, routes, waits, refusals, clues and endings against them.
 - That boats stay on the map, and that the seller moves for good.
+- That saying what's being passed never changes who gets it.
 - Reading commands and choosing what each one runs, that looking and mistakes take no turn, `undo`
   and `start`, the colors, the narration and the exit codes.

@@ -29,15 +29,19 @@ const filler_words: List<Text> = ["to", "for", "the"]
 // These go for every boat, so they pick none, even though some trades have them in their names.
 const boat_words: List<Text> = ["boat", "canoe"]
 
+// Straight after `pass`, these say what's being passed, and not who gets it.
+const player_words: List<Text> = ["bread", "loaf", "change", "me"]
+
 pub fn parse(line: Str) -> Command {
   lower = line.lower_ascii()
   words = lower.words().list()
   first = words.first() else return Command { verb: :wait }
   verb = find_verb(first) else fail Mistake.unknown_verb
-  if words.size == 1 { return Command { verb } }
+  rest = if verb == :pass { skip_player(words[1..]) } else { words[1..] }
+  if rest.is_empty() { return Command { verb } }
   if not verb.takes_boat { fail Mistake.extra_words }
 
-  boat = find_boat(words[1..].map(word => unpunctuated(word))) else fail Mistake.unknown_boat
+  boat = find_boat(rest.map(word => unpunctuated(word))) else fail Mistake.unknown_boat
   Command { verb, boat }
 }
 
@@ -47,6 +51,18 @@ fn find_verb(word: Str) -> Verb? {
     "hint" => :clue
     "restart" => :start
     else => Verb.all.first_where(verb => verb.name == word or verb.name[..1] == word)
+  }
+}
+
+// Skips every leading name for the player, so that "pass me the bread" doesn't name the seller.
+fn skip_player(words: [Str]) -> [Str] {
+  var rest = words
+  loop {
+    match rest.first_items(2).map(word => Text(word.trim_chars("."))) {
+      [word, ..] if player_words.has(word) => rest = rest[1..]
+      ["the", word] if player_words.has(word) => rest = rest[2..]
+      else => return rest
+    }
   }
 }
 
