@@ -237,3 +237,18 @@ test "what's passed can be said at delivery, and all the way home" {
   _ = game.say("w s")
   expect game.say("pass me to S Mama Senami (bread)").contains("You are home: ₦1,900, in 178 turns")
 }
+
+test "a lone s doesn't throw the errand away" {
+  var game = new_game()
+  _ = game.ride("K")
+  before = game
+  expect game.respond(each("s", " S ", "s k"))
+    == ["Type `start` in full to begin again, or `pass S` for Mama Senami."]
+  expect game == before
+  expect game.say("undo").contains("Turn 14 | Loaf, ₦1,500 | With S ")
+
+  _ = game.say("p k")
+  expect game.say("restart").contains("Turn 0 | Loaf, ₦1,500 | With S ")
+  _ = game.say("w k")
+  expect game.say("start").contains("Turn 0 | Loaf, ₦1,500 | With S ")
+}
