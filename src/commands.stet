@@ -32,7 +32,20 @@ const boat_words: List<Text> = ["boat", "canoe"]
 // Straight after `pass`, these say what's being passed, and not who gets it.
 const player_words: List<Text> = ["bread", "loaf", "change", "me"]
 
+spec fn begins_with(line: Str, word: Str) -> Bool {
+  line.lower_ascii().words().list().first() is some(first) and first == word
+}
+
+pub spec fn says_start(line: Str) -> Bool {
+  begins_with(line, "start") or begins_with(line, "restart")
+}
+
+pub spec fn says_undo(line: Str) -> Bool { begins_with(line, "undo") or begins_with(line, "u") }
+
 pub fn parse(line: Str) -> Command {
+  claim if succeeds { (result.verb == :start) == says_start(line) }
+  claim if succeeds { (result.verb == :undo) == says_undo(line) }
+
   lower = line.lower_ascii()
   words = lower.words().list()
   first = words.first() else return Command { verb: :wait }

@@ -1,6 +1,6 @@
 // One sitting of the game. It takes a line from the player, and returns the lines to print.
 import unicode/wrapping
-import ./commands { Command, Verb }
+import ./commands { Command, Verb, says_start, says_undo }
 import ./errand { Errand }
 import ./map { Palette }
 import ./narrator
@@ -40,6 +40,22 @@ pub fn Game.opening(self) -> List<Text> {
 }
 
 pub fn Game.respond(edit self, line: Str) -> List<Text> {
+  // Only a whole word begins again. Short of that, `undo` takes back one pass at most, and no other
+  // line loses a turn or anything that could be undone.
+  claim if not says_start(line) {
+    if says_undo(line) {
+      @before_passes.size >= (old @before_passes).size - 1
+    } else {
+      @errand.turn >= old @errand.turn and (old @before_passes).is_prefix_of(@before_passes)
+    }
+  }
+
+  // A line that isn't understood costs nothing.
+  claim if commands.parse failed _ { identical(self, old self) }
+
+  // Nor does any other refusal, since only a reply that shows a new scene can change the errand.
+  claim Game.scene called or identical(self, Game { ..old self, has_quit: @has_quit })
+
   command = commands.parse(line) catch mistake { return paragraph(mistake.message) }
   match command.verb {
     :pass => @pass(command.boat)

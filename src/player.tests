@@ -315,6 +315,8 @@ fn Player.wander(edit self, seed: Int, steps: Int) {
       else => if rng.below(4) == 0 {
         @before_passes.clear()
         @go_back("start", Errand.new())
+      } else {
+        @is_told("s", "Type `start` in full to begin again, or `pass S` for Mama Senami.")
       }
     }
 
