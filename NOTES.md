@@ -1,8 +1,7 @@
 # Notes
 
 ## Open questions about the spec
-- **Should `start` ask first?** Here a lone `s`, which is also the seller's letter, begins again at
-  once, and `undo` can't bring the errand back. It could need the whole word.
+None.
 
 ## Rules that must always hold
 1. A pass works exactly when the two boats are side by side and the receiver still has a favor to
@@ -15,6 +14,7 @@
    seller as the change.
 6. The game never tells me that I'm stranded while there's still a way.
 7. Saying what's being passed never changes who gets it.
+8. A line that's refused costs me nothing: no turn, no favor, and nothing that I could have undone.
 
 ## Other rules
 - The change is the small money that the customer pays for the loaf.
@@ -34,6 +34,8 @@
   told until delivery, unless it asks for a clue. Being stranded doesn't end the game.
 - Undo and clues cost nothing. `hint` and `restart` work for `clue` and `start`. With no pass to take
   back, `undo` goes back to turn 0.
+- Beginning again takes the whole word, and asks nothing. A line whose first word is `s` or `S` only
+  prints "Type `start` in full to begin again, or `pass S` for Mama Senami."
 - Any boat may be called a boat or a canoe, but those words alone don't name one. Periods,
   parentheses and "'s" around a name don't matter.
 - A pass that says what's passed gets the reply that it would without those words, even if it says

@@ -10,8 +10,9 @@ has moved. Each trader does one favor per errand, so the quickest way out leaves
     tmp/main 1 --plain    # without color, as when NO_COLOR is set
 
 ## Playing
-Type one command on each line. Its first letter is enough, and a boat goes by its letter, its trader
-or its cargo. On seed 1, try `boats`, `route K`, `wait K` and `pass K`.
+Type one command on each line. Its first letter is enough, except for `start`, which takes the whole
+word. A boat goes by its letter, its trader or its cargo. On seed 1, try `boats`, `route K`,
+`wait K` and `pass K`.
 
 | Command | What it does |
 |-|-|
@@ -39,12 +40,17 @@ brought home, and how soon, with the best that the map allows.
 ## How sure it is
 The claims say what a way home is in src/ways.stet, and what a loaf is worth in src/worth.stet. They
 cover calls that return, so they don't rule out a crash. They take a boat's place on each turn from
-`Route.at`, which is only tested, and they stop short of the text that's read and printed.
+`Route.at`, which is only tested, and they stop short of the text that's printed, and of most of
+how a line is read.
 
 **Proved, for any routes**
 - A pass works exactly when the two boats' squares share an edge and the receiver still has a favor.
   With no boat named, it works exactly when just one could take you. A refused pass changes nothing,
   not even what there is to undo, and waiting changes nothing in the errand but the turn.
+- A line that isn't understood changes nothing. Nor does any other but `quit`, unless the game draws
+  the map for it. That no refusal draws one is only tested.
+- Only a line whose first word is `start`, `restart`, `undo` or `u` can turn back the clock, or lose
+  anything that you could have undone. `undo` takes back one pass at most.
 - Nobody does two favors in one errand. Only `undo` and `start` give them back, which is tested.
 - A pass makes you the change exactly when it's to the customer, and gets you home exactly when it
   takes the change to the seller.
@@ -73,5 +79,5 @@ It's proved that no map skips these checks, and that passing them means what's s
   checks later maps, routes, waits, refusals, clues and endings against them.
 - That boats stay on the map, and that the seller moves for good.
 - That saying what's being passed never changes who gets it.
-- Reading commands and choosing what each one runs, that looking and mistakes take no turn, `undo`
-  and `start`, the colors, the narration and the exit codes.
+- The rest of reading commands and choosing what each one runs, that looking takes no turn, where
+  `undo` and `start` put you, the colors, the narration and the exit codes.

@@ -1,7 +1,7 @@
 // Reads what the player types.
 import ./traders { Trader }
 
-// A verb can be shortened to its first letter, so no two start with the same one.
+// Every verb but `start` can be shortened to its first letter, so no two begin with the same one.
 pub table Verb | takes_boat: Bool | usage: Str     | meaning: Str {
   pass         | true             | "pass F"       | "get handed to boat F (just `pass` if only one can take you)"
   wait         | true             | "wait, wait F" | "wait one turn (or press Enter), or until F is alongside"
@@ -22,6 +22,7 @@ pub table Mistake | message: Str {
   unknown_verb    | "Bread can't do that. `help` lists what it can."
   unknown_boat    | "There's no such boat. Name one by its letter, its trader or its cargo."
   extra_words     | "That command goes on a line by itself."
+  stray_s         | "Type `start` in full to begin again, or `pass S` for Mama Senami."
 }
 
 const filler_words: List<Text> = ["to", "for", "the"]
@@ -49,6 +50,7 @@ pub fn parse(line: Str) -> Command {
   lower = line.lower_ascii()
   words = lower.words().list()
   first = words.first() else return Command { verb: :wait }
+  if first == "s" { fail Mistake.stray_s }
   verb = find_verb(first) else fail Mistake.unknown_verb
   rest = if verb == :pass { skip_player(words[1..]) } else { words[1..] }
   if rest.is_empty() { return Command { verb } }

@@ -92,9 +92,14 @@ test "a line that could mean several things, or nothing, is refused" {
   expect parse("quit f") fails :extra_words
 }
 
-test "every verb can be given in full or by its first letter" {
+test "every verb can be given in full, and all but start by their first letter" {
   verb = each(Verb.all)
-  expect parse(each("{verb.name}", "{verb.name[..1]}")) == Command { verb }
+  expect parse(verb.name) == Command { verb }
+  if verb != :start { expect parse(verb.name[..1]) == Command { verb } }
+}
+
+test "a line that begins with the word s is refused, whatever follows" (rest: Text) {
+  expect parse("{each("s", "S", "\ts")} {rest}") fails :stray_s
 }
 
 test "hint, restart and a question mark are other words for commands" {

@@ -80,7 +80,7 @@ pub fn Game.respond(edit self, line: Str) -> List<Text> {
   }
 }
 
-const help_notes: Str = "A command can be just its first letter, as in `p f`. Boats are alongside when their squares share an edge. A pass takes a turn, and uses up the receiver's favor for the whole errand, there and back. Looking is free."
+const help_notes: Str = "A command can be just its first letter, as in `p f`, except `start`, which takes the whole word. Boats are alongside when their squares share an edge. A pass takes a turn, and uses up the receiver's favor for the whole errand, there and back. Looking is free."
 
 const ways_back: Str = "`undo` takes back a pass, and `start` begins again."
 

@@ -159,6 +159,7 @@ test "help lists every command, and map explains the map" {
   var game = new_game()
   lines = game.respond("help")
   expect Verb.all.all(verb => lines.any(line => line.starts_with("  {verb.name}")))
+  expect lines.join(" ").contains("except `start`, which takes the whole word.")
   expect game.say("map").contains("@ is the canoe you're in.")
 }
 
