@@ -15,6 +15,9 @@ None.
 6. The game never tells me that I'm stranded while there's still a way.
 7. Saying what's being passed never changes who gets it.
 8. A line that's refused costs me nothing: no turn, no favor, and nothing that I could have undone.
+9. Every map can be finished by its dusk, and nothing that I do moves dusk.
+10. I'm never told that I can't be home by dusk while I still can.
+11. `trace` changes nothing and never lies: riding its chain gives exactly those turns and prices.
 
 ## Other rules
 - The change is the small money that the customer pays for the loaf.
@@ -25,13 +28,24 @@ None.
 - Boats that only touch at a corner aren't side by side.
 - Every round takes 24 turns. The seller spends the first 16 moving to hers, and never returns to
   where she started, so meetings on her way there don't come again.
-- Cargo marks a loaf once, on boarding. The length of a ride doesn't matter, and there's no deadline.
+- Cargo marks a loaf once, on boarding. The length of a ride doesn't change the price.
 - A bag only helps if it comes first. The brazier dries a loaf that's already damp.
 - On every map, the quickest delivery strands the change, and the deliveries that don't strand it
   come to at least three different prices.
 - I'm told that I'm stranded when my present destination is out of reach, or when the seller's favor
   is spent or would have to be on the way to the customer. Any other loaf that can't get home isn't
   told until delivery, unless it asks for a clue. Being stranded doesn't end the game.
+- With `--dusk`, each scene ends with a warning when my present destination is in reach, but not by
+  dusk. If I'm stranded, I'm told only that. A loaf isn't warned while Mr. Zosu could have it by
+  dusk, even on that very turn, or only by spending the seller's favor on the way.
+- With `--dusk`, a clue follows the best way that's in time. If only late ways are left, it says so,
+  and follows the best of those. An ending in time is compared only with trips that are in time, and
+  a late one says how late it is instead.
+- `trace` stops at the first boat that couldn't take me, and says what `pass` would if I'd be in it
+  or its favor would be spent, or else what `wait` would. It ignores letters after I'm home, and
+  says nothing of what lies beyond its last boat.
+- `trace` takes bare letters only. With none, or with any other word, such as `BK` or `B.`, it only
+  says how to use it, even if that word comes after I'd be home. Extra commas don't matter.
 - Undo and clues cost nothing. `hint` and `restart` work for `clue` and `start`. With no pass to take
   back, `undo` goes back to turn 0.
 - Beginning again takes the whole word, and asks nothing. A line whose first word is `s` or `S` only
