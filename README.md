@@ -21,6 +21,7 @@ word. A boat goes by its letter, its trader or its cargo. On seed 1, try `boats`
 | `wait F`, `next` | Waits until F is alongside, or until any boat with a favor is. |
 | `boats` | Lists the traders, what their cargo does to a loaf, and who they meet. |
 | `route F` | Draws F's route, and lists its moves and meetings. |
+| `trace B K P` | Shows the turn and the price after each pass, if you rode those boats in order. |
 | `undo`, `start` | Goes back to just before your last pass, or to the beginning. |
 | `clue` | Gives the next pass on the best way home. |
 | `map`, `help`, `quit` | Shows the map with its key, lists the commands, or ends the game. |
@@ -28,6 +29,10 @@ word. A boat goes by its letter, its trader or its cargo. On seed 1, try `boats`
 Straight after `pass`, the word `bread`, `loaf`, `change` or `me`, with or without `the`, means you.
 So `pass the bread` is plain `pass`, and `pass me to K` is `pass to K`. By her cargo, the seller
 needs `pass to bread`.
+
+`trace` takes letters only, with spaces or commas between, as in `t b,k,p`. It starts from where you
+are, takes each boat at the first chance, and stops at home or at a boat that couldn't take you. It
+changes nothing.
 
 On the map, `@` on magenta is your canoe, and your destination is green. Other boats are capitals
 on white while they have a favor to give, and small letters on black after that. The arrow is a

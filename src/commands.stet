@@ -8,6 +8,7 @@ pub table Verb | takes_boat: Bool | usage: Str     | meaning: Str {
   next         | false            | "next"         | "wait until any boat with a favor is alongside"
   boats        | false            | "boats"        | "list the traders, their cargo and who they meet"
   route        | true             | "route F"      | "show where F goes and when (just `route` for your boat)"
+  trace        | true             | "trace B K P"  | "show what passing to those boats in order would do"
   map          | false            | "map"          | "show the map again, with its key"
   undo         | false            | "undo"         | "go back to just before your last pass"
   start        | false            | "start"        | "start this errand again"
@@ -16,13 +17,14 @@ pub table Verb | takes_boat: Bool | usage: Str     | meaning: Str {
   quit         | false            | "quit"         | "stop being bread"
 }
 
-pub data Command { verb: Verb, boat: Trader? = none }
+pub data Command { verb: Verb, boat: Trader? = none, chain: List<Trader> = [] }
 
 pub table Mistake | message: Str {
   unknown_verb    | "Bread can't do that. `help` lists what it can."
   unknown_boat    | "There's no such boat. Name one by its letter, its trader or its cargo."
   extra_words     | "That command goes on a line by itself."
   stray_s         | "Type `start` in full to begin again, or `pass S` for Mama Senami."
+  bad_chain       | "Give the boats' letters in order, as in `trace B K P`."
 }
 
 const filler_words: List<Text> = ["to", "for", "the"]
@@ -43,15 +45,19 @@ pub spec fn says_start(line: Str) -> Bool {
 
 pub spec fn says_undo(line: Str) -> Bool { begins_with(line, "undo") or begins_with(line, "u") }
 
+pub spec fn says_trace(line: Str) -> Bool { begins_with(line, "trace") or begins_with(line, "t") }
+
 pub fn parse(line: Str) -> Command {
   claim if succeeds { (result.verb == :start) == says_start(line) }
   claim if succeeds { (result.verb == :undo) == says_undo(line) }
+  claim if succeeds { (result.verb == :trace) == says_trace(line) }
 
   lower = line.lower_ascii()
   words = lower.words().list()
   first = words.first() else return Command { verb: :wait }
   if first == "s" { fail Mistake.stray_s }
   verb = find_verb(first) else fail Mistake.unknown_verb
+  if verb == :trace { return Command { verb, chain: parse_chain(words[1..]) } }
   rest = if verb == :pass { skip_player(words[1..]) } else { words[1..] }
   if rest.is_empty() { return Command { verb } }
   if not verb.takes_boat { fail Mistake.extra_words }
@@ -67,6 +73,23 @@ fn find_verb(word: Str) -> Verb? {
     "restart" => :start
     else => Verb.all.first_where(verb => verb.name == word or verb.name[..1] == word)
   }
+}
+
+fn parse_chain(words: [Str]) -> List<Trader> {
+  var chain = List<Trader>()
+  for word in words {
+    for letter in word.split(',') {
+      if not letter.is_empty() { chain.push(find_letter(letter) else fail Mistake.bad_chain) }
+    }
+  }
+
+  if chain.is_empty() { fail Mistake.bad_chain }
+  chain
+}
+
+fn find_letter(word: Str) -> Trader? {
+  [letter] = word.bytes else return none
+  Trader.all.first_where(trader => trader.letter.lower_ascii() == Char(letter))
 }
 
 // Skips every leading name for the player, so that "pass me the bread" doesn't name the seller.

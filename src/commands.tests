@@ -94,8 +94,25 @@ test "a line that could mean several things, or nothing, is refused" {
 
 test "every verb can be given in full, and all but start by their first letter" {
   verb = each(Verb.all)
-  expect parse(verb.name) == Command { verb }
-  if verb != :start { expect parse(verb.name[..1]) == Command { verb } }
+  rest = if verb == :trace { " b" } else { "" }
+  command = if verb == :trace { Command { verb, chain: [:beans] } } else { Command { verb } }
+  expect parse("{verb.name}{rest}") == command
+  if verb != :start { expect parse("{verb.name[..1]}{rest}") == command }
+}
+
+test "a chain is letters in either case, with spaces or commas between" {
+  line = each("trace B K P", "t b,k,p", "TRACE B, k ,P", "T\tb,,k , p,")
+  expect parse(line) == Command { verb: :trace, chain: [:beans, :nets, :peppers] }
+}
+
+test "every boat's letter can be in a chain, even twice" {
+  trader = each(Trader.all)
+  expect parse("t {trader.letter} {trader.letter}").chain == [trader, trader]
+}
+
+test "a chain with no letters, or with any other word, is refused" {
+  rest = each("", ",", "B X", "B Kossi", "BK", "B.", "to B", "boat B", "B é", "B;K")
+  expect parse("trace {rest}") fails :bad_chain
 }
 
 test "a line that begins with the word s is refused, whatever follows" (rest: Text) {

@@ -1,6 +1,6 @@
 // One sitting of the game. It takes a line from the player, and returns the lines to print.
 import unicode/wrapping
-import ./commands { Command, Verb, says_start, says_undo }
+import ./commands { Command, Verb, says_start, says_trace, says_undo }
 import ./errand { Errand }
 import ./map { Palette }
 import ./narrator
@@ -56,6 +56,9 @@ pub fn Game.respond(edit self, line: Str) -> List<Text> {
   // Nor does any other refusal, since only a reply that shows a new scene can change the errand.
   claim Game.scene called or identical(self, Game { ..old self, has_quit: @has_quit })
 
+  // Tracing a chain changes nothing.
+  claim if says_trace(line) { identical(self, old self) }
+
   command = commands.parse(line) catch mistake { return paragraph(mistake.message) }
   match command.verb {
     :pass => @pass(command.boat)
@@ -67,6 +70,7 @@ pub fn Game.respond(edit self, line: Str) -> List<Text> {
     :next => @wait_for_anybody()
     :boats => reports.boats(@puzzle.timetable, @errand)
     :route => @route(command.boat else @errand.carrier())
+    :trace => @trace_chain(command.chain)
     :map => @scene(map.key())
     :undo => @go_back_to(@before_passes.last() else Errand.new())
     :start => @go_back_to(Errand.new())
@@ -116,6 +120,23 @@ fn Game.route(self, trader: Trader) -> List<Text> {
   lines.append(map.draw(timetable, @errand, @palette, traced: trader))
   lines.append(paragraph(reports.itinerary(timetable, trader, @errand.turn)))
   lines + reports.encounters(timetable, @errand, trader)
+}
+
+fn Game.trace_chain(self, chain: [Trader]) -> List<Text> {
+  stops = planner.follow_chain(@puzzle.timetable, @errand, chain)
+  lines = stops.map(stop => reports.stop(stop))
+  end = stops.last() else @errand
+  if end.is_home() { return lines + ["That gets you home."] }
+
+  missed = chain.get(stops.size) else return lines
+  lines
+    + if missed == end.carrier() {
+      already_aboard(missed)
+    } else if not end.has_favor(missed) {
+      favor_spent(missed)
+    } else {
+      not_coming(missed, end.carrier())
+    }
 }
 
 // Returns the next meeting, from `start` on, with each boat that could take you.
@@ -186,10 +207,11 @@ fn Game.pass_to(edit self, receiver: Trader) -> List<Text> {
   before = @errand
   @errand.pass(@puzzle.timetable, receiver) catch refusal {
     if receiver == before.carrier() { return already_aboard(receiver) }
-    return paragraph(match refusal {
-      :no_favor_left => "{receiver.called} has done you one favor already, and has work to do."
-      :not_alongside => "{receiver.called} isn't alongside, and nobody here throws food or money."
-    })
+    return match refusal {
+      :no_favor_left => favor_spent(receiver)
+      :not_alongside =>
+        paragraph("{receiver.called} isn't alongside, and nobody here throws food or money.")
+    }
   }
 
   @before_passes.push(before)
@@ -207,6 +229,14 @@ fn Game.narrate_pass(self, before: Errand) -> Text {
 
 fn already_aboard(trader: Trader) -> List<Text> {
   paragraph("You are with {trader.called} already.")
+}
+
+fn favor_spent(trader: Trader) -> List<Text> {
+  paragraph("{trader.called} has done you one favor already, and has work to do.")
+}
+
+fn not_coming(trader: Trader, carrier: Trader) -> List<Text> {
+  paragraph("{trader.called} won't be coming alongside {carrier.called}. You'd go stale.")
 }
 
 // Nothing has changed in the errand but the turn, and there's the same to undo.
@@ -240,9 +270,8 @@ fn Game.wait_for(edit self, trader: Trader) -> List<Text> {
 
   carrier = @errand.carrier()
   if trader == carrier { return already_aboard(trader) }
-  turn = @puzzle.timetable.next_meeting(carrier, trader, @errand.turn) else return paragraph(
-    "{trader.called} won't be coming alongside {carrier.called}. You'd go stale."
-  )
+  turn = @puzzle.timetable.next_meeting(carrier, trader, @errand.turn)
+    else return not_coming(trader, carrier)
 
   if turn == @errand.turn { return paragraph("{trader.called} is alongside now.") }
   @wait_until(turn)

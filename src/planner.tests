@@ -1,6 +1,6 @@
 import random
 import ./fixtures { moorings }
-import ./routes { Route, Square, Turn, round_turns }
+import ./routes { Route, Square, round_turns }
 
 fn letters(plan: Plan?) -> Text {
   found = plan else return "none"

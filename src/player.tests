@@ -288,6 +288,39 @@ fn Player.check_boats(edit self) {
   }
 }
 
+// Traces a chain, and checks the reply by riding it in a copy of the game. `choose` gives each boat
+// from where that ride has got to.
+fn Player.check_trace(edit self, size: Int, choose: fn(Player) -> Trader) {
+  var rider = copy self, line = "trace", expected = List<Text>(), has_stopped = false
+  for _ in 0..size {
+    trader = choose(rider)
+    line.add(" {trader.letter}")
+    if has_stopped { continue }
+
+    before = rider.errand
+    rider.board(trader)
+    has_stopped = rider.errand.favors == before.favors or rider.errand.is_home()
+    if rider.errand.favors == before.favors {
+      verb = if before.favors.has(trader) or trader == before.carrier() { "pass" } else { "wait" }
+      expected.append(rider.game.respond("{verb} {trader.letter}"))
+    } else {
+      price = rider.errand.loaf.price().with_commas()
+      expected.push("  {name(trader)} has you on turn {rider.errand.turn}, at ₦{price}")
+      if rider.errand.is_home() { expected.push("That gets you home.") }
+    }
+  }
+
+  game = @game
+  expect @game.respond(line) == expected
+  expect @game == game
+}
+
+// Returns the next boat on the best way home, or else any boat that's coming.
+fn Player.likely_boat(self) -> Trader? {
+  planner.best_way_home(@timetable, @errand)?.handoffs.first()?.receiver
+    else @offers(@errand.turn).first().map(((trader, _)) => trader)
+}
+
 const ways_to_say_pass: List<Text> = [
   "pass", "pass the bread", "p loaf", "pass the change", "P me.",
 ]
@@ -299,7 +332,7 @@ fn Player.wander(edit self, seed: Int, steps: Int) {
   for _ in 0..steps {
     anybody = Trader.all[rng.below(Trader.all.size)]
     @pass_words = ways_to_say_pass[rng.below(ways_to_say_pass.size)]
-    match rng.below(20) {
+    match rng.below(21) {
       0..=5 => @follow_clue()
       6 | 7 => if rng.choice(@offers(@errand.turn)) is some((trader, _)) { @board(trader) }
       8 => @pass("{@pass_words} {anybody.letter}", anybody)
@@ -312,6 +345,10 @@ fn Player.wander(edit self, seed: Int, steps: Int) {
       16 => @check_route("route", @errand.carrier())
       17 => @check_boats()
       18 => @check_scene(@game.respond("map"))
+      19 => @check_trace(rng.between(1, 14), rider => {
+        stray = Trader.all[rng.below(Trader.all.size)]
+        if rng.below(8) == 0 { stray } else { rider.likely_boat() else stray }
+      })
       else => if rng.below(4) == 0 {
         @before_passes.clear()
         @go_back("start", Errand.new())
@@ -415,5 +452,14 @@ test "a route's meetings are right on whichever turn it's inspected" {
   for turn in 1..2 * round_turns {
     player.wait_until("wait", turn)
     for trader in Trader.all { player.check_route("route {trader.letter}", trader) }
+  }
+}
+
+test "a trace agrees with the ride, whichever boat comes next at each stage of a trip" {
+  var player = Player(1)
+  while not player.errand.is_home() {
+    for trader in Trader.all { player.check_trace(2, _ => trader) }
+    player.check_trace(14, rider => rider.likely_boat() else :nets)
+    player.follow_clue()
   }
 }

@@ -35,6 +35,11 @@ pub fn prospects(timetable: Timetable, errand: Errand) -> List<Text> {
   })
 }
 
+// Gives a trace's line for the pass that led to this errand.
+pub fn stop(errand: Errand) -> Text {
+  "  {label(errand.carrier())} has you on turn {errand.turn}, at {naira(errand.loaf.price())}"
+}
+
 // A small letter is a trader with no favor left, as on the map.
 fn letter(errand: Errand, trader: Trader) -> Char {
   if errand.has_favor(trader) { trader.letter } else { trader.letter.lower_ascii() }
