@@ -45,6 +45,9 @@ pub fn Errand.destination(self) -> Trader {
   if @is_change() { :seller } else { :customer }
 }
 
+// Dusk's own turn is in time, and without a dusk, any turn is.
+pub fn Errand.is_late(self, dusk: Turn?) -> Bool { dusk is some(turn) and @turn > turn }
+
 pub fn Errand.wait_until(edit self, turn: Turn) {
   require turn >= @turn
   claim identical(self, Errand { ..old self, turn })

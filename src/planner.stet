@@ -5,7 +5,7 @@ import ./routes { Turn }
 import ./timetable { Timetable }
 import ./traders { Trader }
 import ./ways {
-  Handoff, carrier_after, favors_after, is_leg, is_playable, is_way_home, rest_of_way,
+  Handoff, carrier_after, ends_by, favors_after, is_leg, is_playable, is_way_home, rest_of_way,
   split_at_delivery, steps_out, turn_after,
 }
 import ./worth { worth_after }
@@ -126,24 +126,43 @@ pub fn is_stranded(timetable: Timetable, errand: Errand) -> Bool {
   ways_to_destination(timetable, errand).is_empty()
 }
 
-// Returns the way home that brings the most money, and of those, the quickest.
-pub fn best_way_home(timetable: Timetable, errand: Errand) -> Plan? {
+// Returns the way home that brings the most money, and of those, the quickest. With a dusk, only
+// the ways that are in time count.
+pub fn best_way_home(timetable: Timetable, errand: Errand, dusk: Turn? = none) -> Plan? {
   claim if result is some(best) {
-    best.starts_from(timetable, errand) and is_way_home(timetable, errand, best.handoffs)
+    best.starts_from(timetable, errand)
+      and is_way_home(timetable, errand, best.handoffs)
+      and ends_by(errand, best.handoffs, dusk)
   }
 
   claim every way: List<Handoff> {
-    if is_way_home(timetable, errand, way) {
+    if is_way_home(timetable, errand, way) and ends_by(errand, way, dusk) {
       result is some(best) and best.is_unbeaten_by(errand, way)
     }
   }
 
-  trips = ways_home(timetable, errand)
+  var trips = ways_home(timetable, errand)
+  trips.retain(trip => not trip.end.is_late(dusk))
   prove every trip in trips { trip.end.loaf.price() == worth_after(trip.end.favors) } by {
     price_follows_favors(trip.end)
   }
 
   trips.min_by(trip => (-trip.end.loaf.price(), trip.end.turn))
+}
+
+// Returns a way home that no other is sooner than, whatever it brings.
+pub fn quickest_way_home(timetable: Timetable, errand: Errand) -> Plan? {
+  claim if result is some(quickest) {
+    quickest.starts_from(timetable, errand) and is_way_home(timetable, errand, quickest.handoffs)
+  }
+
+  claim every way: List<Handoff> {
+    if is_way_home(timetable, errand, way) {
+      result is some(quickest) and quickest.end.turn <= turn_after(errand, way, way.size)
+    }
+  }
+
+  ways_home(timetable, errand).min_by(trip => trip.end.turn)
 }
 
 fn ways_home(timetable: Timetable, errand: Errand) -> List<Plan> {

@@ -21,6 +21,14 @@ test "the fish are saved for the way home" {
 
 test "a better price is worth a longer trip" { expect best_on(["SZ", "BK"]) == "BKZS" }
 
+test "a better price isn't worth missing dusk, whose own turn is in time" {
+  timetable = moorings(["SZ", "BK"])
+  expect letters(quickest_way_home(timetable, Errand.new())) == "ZS"
+  expect letters(best_way_home(timetable, Errand.new(), dusk: 4)) == "BKZS"
+  expect letters(best_way_home(timetable, Errand.new(), dusk: each(2, 3))) == "ZS"
+  expect letters(best_way_home(timetable, Errand.new(), dusk: 1)) == "none"
+}
+
 test "the change is stranded once the only way home is used up" {
   timetable = moorings(["SKZ"])
   var errand = Errand.new()
@@ -95,6 +103,16 @@ test "the planner agrees with playing every move on every turn" {
     outcomes = play_everything(timetable, start)
     best = outcomes.filter(errand => errand.is_home()).map(errand => score(errand)).min()
     expect best_way_home(timetable, start).map(plan => score(plan.end)) == best
+
+    scores = outcomes.filter(errand => errand.is_home()).map(errand => score(errand))
+    soonest = scores.map(((_, turn)) => turn).min()
+    expect quickest_way_home(timetable, start).map(plan => plan.end.turn) == soonest
+    for later in [-1, 0, 12] {
+      dusk = (soonest else 50) + later
+      if dusk < 0 { continue }
+      expect best_way_home(timetable, start, dusk).map(plan => score(plan.end))
+        == scores.filter(((_, turn)) => turn <= dusk).min()
+    }
 
     can_deliver = outcomes.any(errand => errand.is_change() and errand.has_favor(:seller))
     can_finish_leg = if start.is_change() { best is not none } else { can_deliver }

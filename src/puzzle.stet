@@ -3,21 +3,31 @@ import random { Rng }
 import ./errand { Errand, price_follows_favors }
 import ./layout
 import ./planner { Plan }
+import ./routes { Turn }
 import ./timetable { Timetable }
 import ./traders { Trader }
 import ./ways {
-  Handoff, favors_after, is_leg, is_way_home, rest_of_way, split_at_delivery, steps_out, turn_after,
+  Handoff, ends_by, favors_after, is_leg, is_way_home, rest_of_way, split_at_delivery, steps_out,
+  turn_after,
 }
 import ./worth { change_keeps_its_worth, worth_after }
 
-pub type Puzzle { pub readonly timetable: Timetable, pub readonly best: Plan }
-  // There's no such thing as a puzzle without a round trip.
+pub type Puzzle {
+  pub readonly timetable: Timetable,
+  pub readonly best: Plan,
+  // The last turn that's in time, if this is a race.
+  pub readonly dusk: Turn? = none,
+}
+  // There's no such thing as a puzzle without a round trip, or a race that can't be won.
   claim is_way_home(@timetable, Errand.new(), @best.handoffs)
+  claim ends_by(Errand.new(), @best.handoffs, @dusk)
 
-  // The trip that the ending compares yours with is a real one, and no other is better.
+  // The trip that the ending compares yours with is a real one, and no other in time is better.
   claim @best.starts_from(@timetable, Errand.new())
   claim every way: List<Handoff> {
-    if is_way_home(@timetable, Errand.new(), way) { @best.is_unbeaten_by(Errand.new(), way) }
+    if is_way_home(@timetable, Errand.new(), way) and ends_by(Errand.new(), way, @dusk) {
+      @best.is_unbeaten_by(Errand.new(), way)
+    }
   }
 
   // No boat ever jumps, or shares a square with another.
@@ -65,6 +75,34 @@ const spare_seed = 0
 
 pub fn deal(seed: Int, attempts: Int = max_attempts) -> Puzzle {
   search(seed, attempts) else search(spare_seed, max_attempts) else panic("the spare seed has none")
+}
+
+const turns_to_spare = 12
+
+// Returns the same map as a race against dusk.
+pub fn Puzzle.with_dusk(self) -> Puzzle {
+  claim identical(result.timetable, @timetable)
+  claim result.dusk is some(dusk) and is_soonest_home(@timetable, dusk - 12)
+
+  quickest =
+    planner.quickest_way_home(@timetable, Errand.new()) else panic("every puzzle has a round trip")
+
+  dusk = quickest.end.turn + turns_to_spare
+  best =
+    planner.best_way_home(@timetable, Errand.new(), dusk) else panic("the quickest trip is in time")
+
+  Puzzle { timetable: @timetable, best, dusk }
+}
+
+// Some round trip gets home on this turn, and none does sooner.
+spec fn is_soonest_home(timetable: Timetable, turn: Int) -> Bool {
+  start = Errand.new()
+  (any way: List<Handoff> {
+    is_way_home(timetable, start, way) and turn_after(start, way, way.size) == turn
+  })
+    and every way: List<Handoff> {
+      if is_way_home(timetable, start, way) { turn_after(start, way, way.size) >= turn }
+    }
 }
 
 fn search(seed: Int, attempts: Int) -> Puzzle? {

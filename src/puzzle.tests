@@ -26,6 +26,19 @@ test "a seed that runs out of attempts gets the spare" {
   expect puzzle.timetable == deal(spare_seed).timetable
 }
 
+test "a race is on the same map, and can be won" {
+  puzzle = deal(each(1, 2, 3, -1))
+  race = puzzle.with_dusk()
+  check(race)
+  expect puzzle.dusk is none and race.timetable == puzzle.timetable
+  expect race.dusk is some(dusk) and race.best.end.turn <= dusk
+}
+
+test "on seed 1, dusk is turn 142, which makes ₦1,400 the best" {
+  race = deal(1).with_dusk()
+  expect race.dusk == 142 and race.best.end.loaf.price() == 1400 and race.best.end.turn == 130
+}
+
 test "the seed decides the map" {
   expect deal(7).timetable == deal(7).timetable
   expect deal(7).timetable != deal(8).timetable

@@ -56,6 +56,11 @@ pub spec fn is_leg(
     and (destination == :seller or not favors_after(errand, way).has(:seller))
 }
 
+// The last of the handoffs is over by dusk, if there is one. That very turn is in time.
+pub spec fn ends_by(errand: Errand, way: [Handoff], dusk: Turn?) -> Bool {
+  if dusk is some(turn) { turn_after(errand, way, way.size) <= turn } else { true }
+}
+
 // Returns how many of the handoffs it takes to reach the customer.
 pub spec fn steps_out(way: [Handoff]) -> Int {
   claim 0 <= result <= way.size
