@@ -8,6 +8,7 @@ has moved. Each trader does one favor per errand, so the quickest way out leaves
     tmp/main              # a random map
     tmp/main 1            # the map for seed 1
     tmp/main 1 --plain    # without color, as when NO_COLOR is set
+    tmp/main 1 --dusk     # the same map, as a race against dusk
 
 ## Playing
 Type one command on each line. Its first letter is enough, except for `start`, which takes the whole
@@ -41,6 +42,12 @@ boat's next move.
 A loaf starts at ₦1,500. Smoked fish, water drums, timber and the school canoe lower that, beans and
 a warm brazier raise it, and a nylon bag keeps off smoke and damp. The ending compares what you
 brought home, and how soon, with the best that the map allows.
+
+## The race
+With `--dusk`, Mama Senami counts her takings 12 turns after the map's quickest round trip gets
+home. Being home on that very turn is in time. On seed 1, dusk is turn 142, so the ₦1,900 trip is
+late and ₦1,400 is the best. `clue` and the ending go by the trips that are in time, and a `trace`
+that gets you home says whether it's by dusk. Dusk stops nothing, so you can still finish late.
 
 ## How sure it is
 The claims say what a way home is in src/ways.stet, and what a loaf is worth in src/worth.stet. They

@@ -4,13 +4,13 @@ import ./commands { Command, Verb, says_start, says_trace, says_undo }
 import ./errand { Errand }
 import ./map { Palette }
 import ./narrator
-import ./planner
+import ./planner { Plan }
 import ./puzzle { Puzzle }
 import ./reports
 import ./routes { Turn }
 import ./timetable { Meeting }
 import ./traders { Trader }
-import ./ways { Handoff, is_way_home }
+import ./ways { Handoff, ends_by, is_way_home }
 
 const text_width = 78.0
 
@@ -27,7 +27,7 @@ pub type Game {
   claim @before_passes.size == @errand.favors.size
   claim every index, before in @before_passes { before.favors == @errand.favors[..index] }
 
-  // Nothing that the player does changes a route.
+  // Nothing that the player does changes a route, or moves dusk.
   claim every method { identical(@puzzle, old @puzzle) }
 
 pub fn Game.new(take puzzle: Puzzle, palette: Palette) -> Game { Game { puzzle, palette } }
@@ -35,7 +35,7 @@ pub fn Game.new(take puzzle: Puzzle, palette: Palette) -> Game { Game { puzzle, 
 pub fn Game.is_over(self) -> Bool { @has_quit or @errand.is_home() }
 
 pub fn Game.opening(self) -> List<Text> {
-  @scene(narrator.opening())
+  @scene(narrator.opening(@puzzle.dusk))
     + ["Type `next` to wait for a boat, `boats` to plan, or `help` for the rest."]
 }
 
@@ -84,7 +84,7 @@ pub fn Game.respond(edit self, line: Str) -> List<Text> {
   }
 }
 
-const help_notes: Str = "A command can be just its first letter, as in `p f`, except `start`, which takes the whole word. Boats are alongside when their squares share an edge. A pass takes a turn, and uses up the receiver's favor for the whole errand, there and back. Looking is free."
+const help_notes: Str = "A command can be just its first letter, as in `p f`, except `start`, which takes the whole word. Boats are alongside when their squares share an edge. A pass takes a turn, and uses up the receiver's favor for the whole errand, there and back. Looking is free. With `--dusk`, the game is a race to be home by the turn that the status line gives as dusk."
 
 const ways_back: Str = "`undo` takes back a pass, and `start` begins again."
 
@@ -101,7 +101,7 @@ fn Game.scene(self, narration: Str) -> List<Text> {
 
   timetable = @puzzle.timetable
   outlook = if @errand.is_home() {
-    paragraph(narrator.ending(@errand, @puzzle.best.end))
+    paragraph(narrator.ending(@errand, @puzzle.best.end, @puzzle.dusk))
   } else if planner.is_stranded(timetable, @errand) {
     reports.prospects(timetable, @errand) + paragraph("{narrator.stranding(@errand)} {ways_back}")
   } else {
@@ -110,7 +110,7 @@ fn Game.scene(self, narration: Str) -> List<Text> {
 
   var lines: List<Text> = [""]
   lines.append(map.draw(timetable, @errand, @palette))
-  lines.append(paragraph(reports.status(@errand)))
+  lines.append(paragraph(reports.status(@errand, @puzzle.dusk)))
   lines + paragraph(narration) + outlook
 }
 
@@ -126,7 +126,7 @@ fn Game.trace_chain(self, chain: [Trader]) -> List<Text> {
   stops = planner.follow_chain(@puzzle.timetable, @errand, chain)
   lines = stops.map(stop => reports.stop(stop))
   end = stops.last() else @errand
-  if end.is_home() { return lines + ["That gets you home."] }
+  if end.is_home() { return lines + [reports.homecoming(end, @puzzle.dusk)] }
 
   missed = chain.get(stops.size) else return lines
   lines
@@ -305,9 +305,25 @@ fn Game.go_back_to(edit self, take errand: Errand) -> List<Text> {
 }
 
 fn Game.clue(self) -> Text {
-  plan = planner.best_way_home(@puzzle.timetable, @errand)
+  claim before narrator.too_late() { not @can_be_home_in_time() }
+
+  if planner.best_way_home(@puzzle.timetable, @errand, @puzzle.dusk) is some(plan) {
+    return @next_pass(plan)
+  }
+
+  late_plan = planner.best_way_home(@puzzle.timetable, @errand)
     else return "There's no way home from here. {ways_back}"
 
+  "{narrator.too_late()} {@next_pass(late_plan)}"
+}
+
+spec fn Game.can_be_home_in_time(self) -> Bool {
+  any way: List<Handoff> {
+    is_way_home(@puzzle.timetable, @errand, way) and ends_by(@errand, way, @puzzle.dusk)
+  }
+}
+
+fn Game.next_pass(self, plan: Plan) -> Text {
   next = plan.handoffs.first() else return "You are home."
   "{reports.label(next.receiver)} can take you {reports.when(next.turn, @errand.turn)}. That way,"
     + " {narrator.naira(plan.end.loaf.price())} gets home on turn {plan.end.turn}."

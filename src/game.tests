@@ -161,6 +161,7 @@ test "help lists every command, and map explains the map" {
   lines = game.respond("help")
   expect Verb.all.all(verb => lines.any(line => line.starts_with("  {verb.name}")))
   expect lines.join(" ").contains("except `start`, which takes the whole word.")
+  expect lines.join(" ").contains("With `--dusk`, the game is a race")
   expect game.say("map").contains("@ is the canoe you're in.")
 }
 
@@ -306,4 +307,60 @@ test "a trace starts from where you are, and doesn't say that you'd be stranded"
   _ = game.say("pass K")
   expect game.respond("t T S") == [school, "  S Mama Senami (bread) has you on turn 34, at ₦1,350"]
   expect game.say("undo").contains("Turn 14 | Loaf, ₦1,500 | With S ")
+}
+
+fn new_race(seed: Int) -> Game { Game(puzzle.deal(seed).with_dusk(), :plain) }
+
+test "in a race, the clues and the ending go by the best trip that's in time" {
+  var game = new_race(1)
+  expect game.say("trace B K P G F Z C D A T S")
+    .ends_with("on turn 130, at ₦1,400 That gets you home by dusk.")
+  expect game.say("clue")
+    == "B Iya Bisi (hot beans) can take you in 1 turn. That way, ₦1,400 gets home on turn 130."
+
+  _ = game.ride("BKP")
+  expect game.say("clue")
+    == "G Gbemi (tailoring) can take you in 14 turns. That way, ₦1,400 gets home on turn 130."
+  expect game.ride("GFZCDATS").ends_with(
+    "You are home: ₦1,400, in 130 turns, on the strength of 11 favors. No loaf could have brought more by dusk, or brought it sooner. You were carried the whole way. The cat has moved in with Mr. Zosu."
+  )
+}
+
+test "a late trip still gets clues, and can be finished" {
+  var game = new_race(1)
+  expect game.say("trace B K P N W R F Z C D A T S")
+    .ends_with("on turn 178, at ₦1,900 That gets you home 36 turns after dusk.")
+
+  _ = game.ride("BKPN")
+  expect game.respond("clue") == [
+    "You can't be home by dusk. W Wale (drinking water) can take you in 21 turns.",
+    "That way, ₦1,900 gets home on turn 178.",
+  ]
+
+  _ = game.ride("WRFZ")
+  expect game.say("trace C D A T").ends_with("has you on turn 167, at ₦1,900")
+  expect game.say("trace C D A T S").ends_with("That gets you home 36 turns after dusk.")
+  expect game.ride("CDATS").ends_with(
+    "You are home: ₦1,900, in 178 turns, on the strength of 13 favors. That is 36 turns after dusk. The takings have been counted without you."
+  )
+}
+
+test "being home on dusk's own turn is in time" {
+  var game = new_race(1201)
+  expect game.say("trace A T R P Z F B W K G N S")
+    .ends_with("on turn 137, at ₦1,450 That gets you home by dusk.")
+
+  reply = game.ride("ATRPZFBWKGNS")
+  expect reply.contains("Turn 137 (dusk 137) | Change, ₦1,450 | With S ")
+  expect reply.ends_with(
+    "No loaf could have brought more by dusk, though one could have done it in 125 turns."
+  )
+}
+
+test "being home a turn later is late" {
+  var game = new_race(77)
+  expect game.say("trace C W P R Z N T B F D S")
+    .ends_with("on turn 137, at ₦1,600 That gets you home 1 turn after dusk.")
+  expect game.ride("CWPRZNTBFDS")
+    .ends_with("That is 1 turn after dusk. The takings have been counted without you.")
 }

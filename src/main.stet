@@ -4,10 +4,12 @@ import io
 import ./game { Game }
 import ./puzzle
 
-// Cross Makoko as a loaf of bread, and come back as the change.
+// Cross Makoko as a loaf of bread, and come back as the change. In the game, `trace B K P` shows
+// what a chain of boats would do, and `help` lists the other commands.
 data Options {
   seed: Int?,   // which map to play (a random one if it's left out)
   plain: Bool,  // print without color
+  dusk: Bool,   // race to be home by dusk, 12 turns after the quickest round trip
 }
 
 Options is cli.Cli { seed as "SEED" }
@@ -23,7 +25,8 @@ fn main() -> u8 {
   options = cli.read<Options>("bread") catch e { return cli.report(e) }
   seed = options.seed else Random.below(random_seeds)
   is_plain = options.plain or Env.get("NO_COLOR") is some(value) and not value.is_empty()
-  var game = Game(puzzle.deal(seed), if is_plain { :plain } else { :colored }), input = io.stdin()
+  dealt = if options.dusk { puzzle.deal(seed).with_dusk() } else { puzzle.deal(seed) }
+  var game = Game(dealt, if is_plain { :plain } else { :colored }), input = io.stdin()
 
   Console.print("BREAD OUT, CHANGE BACK (seed {seed})")
   print(game.opening())

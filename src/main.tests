@@ -37,3 +37,16 @@ test "a bad seed is refused, and a line that isn't text isn't fatal" with scenar
     expect played.stdout.ends_with("no visible difference.\n")
   })
 }
+
+test "--dusk makes a race of the same map, and --help says so" with scenarios {
+  with_program(() => {
+    race = run_command(each("1 --plain --dusk", "--dusk --plain 1")).stdout.lines()
+    plain = run_command("1 --plain").stdout.lines()
+    expect race[..17] == plain[..17] and not plain.join(" ").contains("dusk")
+    expect race[17] == "Turn 0 (dusk 142) | Loaf, ₦1,500 | With S Mama Senami (bread)"
+    expect race[21] == "no arms. Mama Senami counts her takings at dusk, on turn 142."
+
+    help = run_command("--help").stdout
+    expect help.contains("--dusk") and help.contains("`trace B K P`")
+  })
+}

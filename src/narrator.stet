@@ -7,10 +7,20 @@ import ./traders { Trader }
 
 pub fn naira(amount: Int) -> Text { "₦{amount.with_commas()}" }
 
-pub fn opening() -> Text {
+pub fn after_dusk(errand: Errand, dusk: Turn) -> Text {
+  "{(errand.turn - dusk).with_noun("turn", "turns")} after dusk"
+}
+
+pub fn opening(dusk: Turn?) -> Text {
+  deadline = if dusk is some(turn) {
+    " Mama Senami counts her takings at dusk, on turn {turn}."
+  } else {
+    ""
+  }
+
   "You are a loaf of Agege bread, worth {naira(full_price)}, in Mama Senami's canoe (@). Mr. Zosu"
     + " (Z) has ordered you, from the far side of Makoko. Reach him, and then get back to her as"
-    + " the change. Each trader will do one favor per errand. You have no arms."
+    + " the change. Each trader will do one favor per errand. You have no arms.{deadline}"
 }
 
 // Describes the pass that led from one state to the other.
@@ -167,16 +177,21 @@ pub fn stranding(errand: Errand) -> Text {
   }
 }
 
-// `best` is how the best possible trip ends.
-pub fn ending(errand: Errand, best: Errand) -> Text {
+pub fn too_late() -> Text { "You can't be home by dusk." }
+
+// `best` is how the best trip that's in time ends.
+pub fn ending(errand: Errand, best: Errand, dusk: Turn? = none) -> Text {
   price = errand.loaf.price()
   best_price = best.loaf.price()
-  comparison = if price < best_price {
+  more = if dusk is none { "more" } else { "more by dusk" }
+  comparison = if dusk is some(turn) and errand.is_late(dusk) {
+    "That is {after_dusk(errand, turn)}. The takings have been counted without you."
+  } else if price < best_price {
     "Another loaf could have brought {naira(best_price)}. Nobody brings this up."
   } else if errand.turn > best.turn {
-    "No loaf could have brought more, though one could have done it in {best.turn} turns."
+    "No loaf could have brought {more}, though one could have done it in {best.turn} turns."
   } else {
-    "No loaf could have brought more, or brought it sooner. You were carried the whole way."
+    "No loaf could have brought {more}, or brought it sooner. You were carried the whole way."
   }
 
   cat = if errand.loaf.marks.has(:smoked) { " The cat has moved in with Mr. Zosu." } else { "" }

@@ -40,4 +40,8 @@ test "the ending compares the trip with the best one" {
   expect ending(best, best).contains("or brought it sooner")
   expect ending(slow, best).contains("could have done it in 4 turns")
   expect ending(smoked, best).contains("could have brought ₦1,500")
+  expect ending(smoked, best, dusk: 4) == ending(smoked, best)
+  expect ending(smoked, best, dusk: 3).ends_with(
+    "favors. That is 1 turn after dusk. The takings have been counted without you. The cat has moved in with Mr. Zosu."
+  )
 }

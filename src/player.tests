@@ -14,14 +14,16 @@ import ./traders { Trader }
 type Player {
   game: Game,
   timetable: Timetable,
+  dusk: Turn?,
   errand: Errand = Errand.new(),
   before_passes: List<Errand> = [],
   // How they begin a pass, which should make no difference to it.
   pass_words: Text = "pass",
 }
 
-fn Player.new(seed: Int) -> Player {
-  var game = Game(puzzle.deal(seed), :plain), routes = List<Route>()
+fn Player.new(seed: Int, is_race: Bool = false) -> Player {
+  dealt = puzzle.deal(seed)
+  var game = Game(if is_race { dealt.with_dusk() } else { dealt }, :plain), routes = List<Route>()
   for trader in Trader.all {
     reply = game.respond("route {trader.letter}")
     trail = printed_trail(reply, trader, Errand.new())
@@ -30,7 +32,23 @@ fn Player.new(seed: Int) -> Player {
     routes.push(route)
   }
 
-  Player { game, timetable: Timetable { routes } }
+  timetable = Timetable { routes }
+  if not is_race { return Player { game, timetable, dusk: none } }
+  quickest = planner.quickest_way_home(timetable, Errand.new()) else panic("there's a round trip")
+  Player { game, timetable, dusk: quickest.end.turn + 12 }
+}
+
+// Returns a phrase such as "3 turns after dusk", or none if this turn is in time.
+fn Player.lateness(self) -> Text? {
+  match @errand.turn - (try @dusk) {
+    1 => "1 turn after dusk"
+    turns if turns > 1 => "{turns} turns after dusk"
+    else => none
+  }
+}
+
+fn Player.by_dusk(self) -> Text {
+  if @dusk is none { "" } else { " by dusk" }
 }
 
 fn name(trader: Trader) -> Text { "{trader.letter} {trader.called} ({trader.trade})" }
@@ -103,8 +121,9 @@ fn Player.check_scene(self, reply: [Text]) {
   }
 
   text = reply[16..].join(" ")
+  deadline = if @dusk is some(dusk) { " (dusk {dusk})" } else { "" }
   expect text.starts_with(
-    "Turn {errand.turn} | {if errand.is_change() { "Change," } else { "Loaf," }}"
+    "Turn {errand.turn}{deadline} | {if errand.is_change() { "Change," } else { "Loaf," }}"
   )
   expect text.contains(" ₦{errand.loaf.price().with_commas()} | With {name(errand.carrier())} ")
   expect text.contains("You are home:") == errand.is_home()
@@ -131,13 +150,21 @@ fn Player.check_prospects(self, lines: [Text]) {
 }
 
 fn Player.check_ending(self, text: Str) {
-  best = (planner.best_way_home(@timetable, Errand.new()) else panic("there's a round trip")).end
+  best = (planner.best_way_home(@timetable, Errand.new(), @dusk) else panic("one's in time")).end
   price = @errand.loaf.price()
   expect text.contains(
     "You are home: ₦{price.with_commas()}, in {@errand.turn} turns, on the strength of {@errand.favors.size} favors."
   )
 
+  if @lateness() is some(late) {
+    expect text.contains("favors. That is {late}. The takings have been counted without you.")
+    expect not text.contains("could have")
+    return
+  }
+
   is_richest = price == best.loaf.price()
+  expect not text.contains("after dusk")
+  expect text.contains("could have brought more{@by_dusk()}, ") == is_richest
   expect text.contains("could have brought ₦{best.loaf.price().with_commas()}.") == not is_richest
   expect text.contains("done it in {best.turn} turns") == (is_richest and @errand.turn > best.turn)
   expect text.contains("or brought it sooner") == (is_richest and @errand.turn == best.turn)
@@ -214,9 +241,13 @@ fn Player.go_back(edit self, line: Str, errand: Errand) {
 }
 
 fn Player.follow_clue(edit self) {
-  plan = planner.best_way_home(@timetable, @errand)
-    else return @is_told("clue", "There's no way home from here.")
+  timely = planner.best_way_home(@timetable, @errand, @dusk)
+  is_late = timely is none
+  found = timely else planner.best_way_home(@timetable, @errand)
+  expect @game.respond("clue")[0].starts_with("You can't be home by dusk. ")
+    == (is_late and found is not none)
 
+  plan = found else return @is_told("clue", "There's no way home from here.")
   next = plan.handoffs[0]
   @is_told(
     "clue",
@@ -306,7 +337,8 @@ fn Player.check_trace(edit self, size: Int, choose: fn(Player) -> Trader) {
     } else {
       price = rider.errand.loaf.price().with_commas()
       expected.push("  {name(trader)} has you on turn {rider.errand.turn}, at ₦{price}")
-      if rider.errand.is_home() { expected.push("That gets you home.") }
+      time = if rider.lateness() is some(late) { " {late}" } else { @by_dusk() }
+      if rider.errand.is_home() { expected.push("That gets you home{time}.") }
     }
   }
 
@@ -365,6 +397,12 @@ fn Player.wander(edit self, seed: Int, steps: Int) {
 test "every reply agrees with the routes that were printed on turn 0" (seed: Int) {
   set_time_limit(120s)
   var player = Player(seed)
+  player.wander(seed, 100)
+}
+
+test "every reply in a race agrees with those routes too" (seed: Int) {
+  set_time_limit(120s)
+  var player = Player(seed, is_race: true)
   player.wander(seed, 100)
 }
 
@@ -431,6 +469,21 @@ test "the ending doesn't call a poorer trip the best" {
   for handoff in poorest.handoffs { player.board(handoff.receiver) }
   while not player.errand.is_home() { player.follow_clue() }
   expect player.game.respond("map").join(" ").contains("Another loaf could have brought ₦1,900.")
+}
+
+test "an ending in time is compared only with trips that are in time" {
+  player = Player(1201, is_race: true)
+  deliveries = planner.ways_to_destination(player.timetable, player.errand)
+  var prices = Set<Int>()
+  for delivery in deliveries {
+    if planner.best_way_home(player.timetable, delivery.end, player.dusk) is none { continue }
+    var racer = copy player
+    for handoff in delivery.handoffs { racer.board(handoff.receiver) }
+    while not racer.errand.is_home() { racer.follow_clue() }
+    prices.add(racer.errand.loaf.price())
+  }
+
+  expect prices.size > 1
 }
 
 test "a clue's price and turn come true" {

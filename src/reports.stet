@@ -1,17 +1,18 @@
 // The facts that the player plans by.
 import ./errand { Errand }
 import ./loaf { Mark, mark_from }
-import ./narrator { naira }
+import ./narrator { after_dusk, naira }
 import ./routes { Route, Turn, round_turns }
 import ./timetable { Timetable }
 import ./traders { Trader }
 
 pub fn label(trader: Trader) -> Text { "{trader.letter} {trader.called} ({trader.trade})" }
 
-pub fn status(errand: Errand) -> Text {
+pub fn status(errand: Errand, dusk: Turn? = none) -> Text {
   marks = Mark.all.filter(mark => errand.loaf.marks.has(mark)).map(mark => ", {mark.word}").join("")
   form = if errand.is_change() { "Change" } else { "Loaf{marks}" }
-  "Turn {errand.turn} | {form}, {naira(errand.loaf.price())} | With {label(errand.carrier())}"
+  deadline = if dusk is some(turn) { " (dusk {turn})" } else { "" }
+  "Turn {errand.turn}{deadline} | {form}, {naira(errand.loaf.price())} | With {label(errand.carrier())}"
 }
 
 pub fn when(turn: Turn, now: Turn) -> Text {
@@ -38,6 +39,12 @@ pub fn prospects(timetable: Timetable, errand: Errand) -> List<Text> {
 // Gives a trace's line for the pass that led to this errand.
 pub fn stop(errand: Errand) -> Text {
   "  {label(errand.carrier())} has you on turn {errand.turn}, at {naira(errand.loaf.price())}"
+}
+
+// Gives the last line of a trace that ends at home.
+pub fn homecoming(errand: Errand, dusk: Turn?) -> Text {
+  turn = dusk else return "That gets you home."
+  "That gets you home {if errand.is_late(dusk) { after_dusk(errand, turn) } else { "by dusk" }}."
 }
 
 // A small letter is a trader with no favor left, as on the map.
