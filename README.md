@@ -49,6 +49,9 @@ home. Being home on that very turn is in time. On seed 1, dusk is turn 142, so t
 late and ₦1,400 is the best. `clue` and the ending go by the trips that are in time, and a `trace`
 that gets you home says whether it's by dusk. Dusk stops nothing, so you can still finish late.
 
+You're warned when your present destination can no longer have you by dusk. A loaf that Mr. Zosu
+could still have by then isn't warned, even if the change would be late. Seeing that is the puzzle.
+
 ## How sure it is
 The claims say what a way home is in src/ways.stet, and what a loaf is worth in src/worth.stet. They
 cover calls that return, so they don't rule out a crash. They take a boat's place on each turn from

@@ -99,11 +99,16 @@ fn Game.scene(self, narration: Str) -> List<Text> {
     every way: List<Handoff> { not is_way_home(@puzzle.timetable, @errand, way) }
   }
 
+  // Nor that they can't be home by dusk while they still can.
+  claim before narrator.too_late() { not @can_be_home_in_time() }
+
   timetable = @puzzle.timetable
   outlook = if @errand.is_home() {
     paragraph(narrator.ending(@errand, @puzzle.best.end, @puzzle.dusk))
   } else if planner.is_stranded(timetable, @errand) {
     reports.prospects(timetable, @errand) + paragraph("{narrator.stranding(@errand)} {ways_back}")
+  } else if @puzzle.dusk is some(dusk) and planner.misses_dusk(timetable, @errand, dusk) {
+    reports.prospects(timetable, @errand) + paragraph("{narrator.too_late()} {ways_back}")
   } else {
     reports.prospects(timetable, @errand)
   }

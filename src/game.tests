@@ -364,3 +364,71 @@ test "being home a turn later is late" {
   expect game.ride("CWPRZNTBFDS")
     .ends_with("That is 1 turn after dusk. The takings have been counted without you.")
 }
+
+const warning: Str =
+  "You can't be home by dusk. `undo` takes back a pass, and `start` begins again."
+
+fn Game.is_warned_after(edit self, line: Str) -> Bool { @respond(line).last() == warning }
+
+test "a loaf that's bound to be late isn't warned until delivery, and then in every scene" {
+  var game = new_race(1)
+  for letter in "BKPNWRFZCDATS".chars {
+    expect game.is_warned_after("wait {letter}") == "CDATS".contains("{letter}")
+    expect game.is_warned_after("pass {letter}") == "ZCDAT".contains("{letter}")
+  }
+}
+
+test "missing a boat can bring on the warning, and undo takes it away" {
+  var game = new_race(1)
+  _ = game.ride("BKPGFZ")
+  expect not game.is_warned_after("w c")
+  expect game.is_warned_after("wait") and game.is_warned_after("map")
+  expect game.say("clue")
+    == "You can't be home by dusk. C Chidi (phone repairs) can take you in 23 turns. That way, ₦1,400 gets home on turn 154."
+
+  expect not game.is_warned_after("undo")
+  expect game.say("clue")
+    == "Z Mr. Zosu (boat repairs) can take you now. That way, ₦1,400 gets home on turn 130."
+  expect game.say("start").contains("Turn 0 (dusk 142) | Loaf, ₦1,500 | With S ")
+}
+
+test "a loaf is warned once Mr. Zosu can't have it by dusk, and can still go on" {
+  var game = new_race(1)
+  _ = game.ride("K")
+  for _ in 0..3 {
+    expect not game.is_warned_after("w p") and not game.is_warned_after("wait")
+  }
+
+  expect game.is_warned_after("w p") and game.errand.turn == 101
+  expect game.say("trace P G F Z").ends_with("(boat repairs) has you on turn 145, at ₦1,100")
+  expect game.is_warned_after("wait")
+  expect game.say("clue")
+    == "You can't be home by dusk. P Peace (peppers) can take you in 23 turns. That way, ₦1,600 gets home on turn 274."
+
+  expect game.is_warned_after("w p") and game.is_warned_after("p p")
+  expect game.errand.carrier() == :peppers and not game.is_warned_after("start")
+}
+
+test "a loaf isn't warned while Mr. Zosu could have it by dusk through the seller" {
+  var game = new_race(186)
+  _ = game.ride("W")
+  game.errand.wait_until(72)
+  ways = planner.ways_to_destination(game.puzzle.timetable, game.errand)
+  expect ways.map(way => way.end.turn).min() == 148 and game.puzzle.dusk == 143
+  expect not game.is_warned_after("map")
+  expect game.say("clue").starts_with("You can't be home by dusk.")
+}
+
+test "in a race, being stranded gets its own message alone, before dusk and after" {
+  var game = new_race(1)
+  stranded = "You have become savings. `undo` takes back a pass, and `start` begins again."
+  no_way = "There's no way home from here. `undo` takes back a pass, and `start` begins again."
+  expect game.say("trace B K T A D C Z").ends_with("has you on turn 57, at ₦1,450")
+  expect game.ride("BKTADCZ").ends_with(stranded)
+
+  game.errand.wait_until(each(57, 143))
+  reply = game.say("map")
+  expect reply.ends_with(stranded) and not reply.contains("by dusk")
+  expect game.say("clue") == no_way
+  expect not game.is_warned_after("undo") and game.say("clue") == no_way
+}

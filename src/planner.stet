@@ -5,8 +5,8 @@ import ./routes { Turn }
 import ./timetable { Timetable }
 import ./traders { Trader }
 import ./ways {
-  Handoff, carrier_after, ends_by, favors_after, is_leg, is_playable, is_way_home, rest_of_way,
-  split_at_delivery, steps_out, turn_after,
+  Handoff, arrives_by, carrier_after, ends_by, favors_after, is_leg, is_playable, is_way_home,
+  rest_of_way, split_at_delivery, steps_out, turn_after,
 }
 import ./worth { worth_after }
 
@@ -124,6 +124,39 @@ pub fn is_stranded(timetable: Timetable, errand: Errand) -> Bool {
   }
 
   ways_to_destination(timetable, errand).is_empty()
+}
+
+// Returns whether your present destination can't have you by dusk. For a loaf this looks no further
+// than the customer, so even a way to him that spends the seller's favor counts.
+pub fn misses_dusk(timetable: Timetable, errand: Errand, dusk: Turn) -> Bool {
+  claim result == every way: List<Handoff> {
+    not arrives_by(timetable, errand, way, errand.destination(), dusk)
+  }
+
+  // Nobody who could still be home in time is given up on.
+  claim every way: List<Handoff> {
+    if is_way_home(timetable, errand, way) and ends_by(errand, way, dusk) { not result }
+  }
+
+  way_by(timetable, errand, errand.destination(), dusk) is none
+}
+
+// Returns some way for the trader to have you by dusk.
+fn way_by(timetable: Timetable, errand: Errand, trader: Trader, dusk: Turn) -> List<Handoff>? {
+  claim if result is some(found) { arrives_by(timetable, errand, found, trader, dusk) }
+  claim every way: List<Handoff> {
+    if arrives_by(timetable, errand, way, trader, dusk) { result is not none }
+  }
+
+  if errand.is_late(dusk) { return none }
+  if errand.carrier() == trader { return [] }
+  for receiver in Trader.all {
+    next = at_first_chance(timetable, errand, receiver) else continue
+    rest = way_by(timetable, next, trader, dusk) else continue
+    return [Handoff { turn: next.turn - 1, receiver }] + rest
+  }
+
+  none
 }
 
 // Returns the way home that brings the most money, and of those, the quickest. With a dusk, only

@@ -114,6 +114,14 @@ test "the planner agrees with playing every move on every turn" {
         == scores.filter(((_, turn)) => turn <= dusk).min()
     }
 
+    arrival = outcomes
+      .filter(errand => errand.carrier() == start.destination())
+      .map(errand => errand.turn)
+      .min()
+    for dusk in [0, max((arrival else 0) - 1, 0), arrival else 999] {
+      expect misses_dusk(timetable, start, dusk) == not (arrival is some(turn) and turn <= dusk)
+    }
+
     can_deliver = outcomes.any(errand => errand.is_change() and errand.has_favor(:seller))
     can_finish_leg = if start.is_change() { best is not none } else { can_deliver }
     expect is_stranded(timetable, start) == not can_finish_leg

@@ -127,7 +127,17 @@ fn Player.check_scene(self, reply: [Text]) {
   )
   expect text.contains(" ₦{errand.loaf.price().with_commas()} | With {name(errand.carrier())} ")
   expect text.contains("You are home:") == errand.is_home()
-  expect text.contains("`undo` takes back") == planner.is_stranded(@timetable, errand)
+  is_stranded = planner.is_stranded(@timetable, errand)
+  is_warned = not is_stranded
+    and not errand.is_home()
+    and @dusk is some(dusk)
+    and planner.misses_dusk(@timetable, errand, dusk)
+  expect text.contains("`undo` takes back") == (is_stranded or is_warned)
+  expect text.contains("can't be home by dusk") == is_warned
+  if is_warned {
+    expect planner.best_way_home(@timetable, errand, @dusk) is none
+  }
+
   if errand.is_home() { @check_ending(text) } else { @check_prospects(reply[16..]) }
 }
 

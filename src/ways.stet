@@ -61,6 +61,19 @@ pub spec fn ends_by(errand: Errand, way: [Handoff], dusk: Turn?) -> Bool {
   if dusk is some(turn) { turn_after(errand, way, way.size) <= turn } else { true }
 }
 
+// The handoffs can be played from here, and put you with the trader by dusk, whatever they spend.
+pub spec fn arrives_by(
+  timetable: Timetable,
+  errand: Errand,
+  way: [Handoff],
+  trader: Trader,
+  dusk: Turn,
+) -> Bool {
+  is_playable(timetable, errand, way)
+    and carrier_after(errand, way, way.size) == trader
+    and turn_after(errand, way, way.size) <= dusk
+}
+
 // Returns how many of the handoffs it takes to reach the customer.
 pub spec fn steps_out(way: [Handoff]) -> Int {
   claim 0 <= result <= way.size
