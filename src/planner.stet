@@ -6,7 +6,7 @@ import ./timetable { Timetable }
 import ./traders { Trader }
 import ./ways {
   Handoff, arrives_by, carrier_after, ends_by, favors_after, is_leg, is_playable, is_way_home,
-  rest_of_way, split_at_delivery, steps_out, turn_after,
+  rest_of_way, split_at_delivery, steps_out, turn_after, turns_rise,
 }
 import ./worth { worth_after }
 
@@ -136,6 +136,12 @@ pub fn misses_dusk(timetable: Timetable, errand: Errand, dusk: Turn) -> Bool {
   // Nobody who could still be home in time is given up on.
   claim every way: List<Handoff> {
     if is_way_home(timetable, errand, way) and ends_by(errand, way, dusk) { not result }
+  } by {
+    if not errand.is_change() {
+      split_at_delivery(timetable, errand, way)
+      turns_rise(timetable, errand, way, steps_out(way))
+      prove arrives_by(timetable, errand, way[..steps_out(way)], :customer, dusk)
+    }
   }
 
   way_by(timetable, errand, errand.destination(), dusk) is none
@@ -148,10 +154,28 @@ fn way_by(timetable: Timetable, errand: Errand, trader: Trader, dusk: Turn) -> L
     if arrives_by(timetable, errand, way, trader, dusk) { result is not none }
   }
 
+  prove every way: List<Handoff> {
+    if arrives_by(timetable, errand, way, trader, dusk) { errand.turn <= dusk }
+  } by {
+    turns_rise(timetable, errand, way, 0)
+  }
+
   if errand.is_late(dusk) { return none }
   if errand.carrier() == trader { return [] }
-  for receiver in Trader.all {
+  for index, receiver in Trader.all {
+    invariant every way: List<Handoff> {
+      if arrives_by(timetable, errand, way, trader, dusk) { Int(way[0].receiver) >= index }
+    }
+
     next = at_first_chance(timetable, errand, receiver) else continue
+    prove every way: List<Handoff> {
+      if arrives_by(timetable, errand, way, trader, dusk) and way[0].receiver == receiver {
+        arrives_by(timetable, next, way[1..], trader, dusk)
+      }
+    } by {
+      rest_of_way(timetable, errand, way, 1, next)
+    }
+
     rest = way_by(timetable, next, trader, dusk) else continue
     return [Handoff { turn: next.turn - 1, receiver }] + rest
   }

@@ -105,3 +105,12 @@ pub proof fn rest_of_way(
   claim carrier_after(early, way[count..], way.size - count) == carrier_after(errand, way, way.size)
   claim turn_after(early, way[count..], way.size - count) <= turn_after(errand, way, way.size)
 }
+
+// The clock never runs backward along a way.
+pub proof fn turns_rise(timetable: Timetable, errand: Errand, way: [Handoff], count: Int) {
+  require 0 <= count <= way.size and is_playable(timetable, errand, way)
+  claim turn_after(errand, way, count) <= turn_after(errand, way, way.size)
+  decreases way.size - count
+
+  if count < way.size { turns_rise(timetable, errand, way, count + 1) }
+}
