@@ -1,7 +1,7 @@
 // One sitting of the game. It takes a line from the player, and returns the lines to print.
 import unicode/wrapping
 import ./commands { Command, Verb, says_start, says_trace, says_undo }
-import ./errand { Errand }
+import ./errand { Errand, price_follows_favors }
 import ./map { Palette }
 import ./narrator
 import ./planner { Plan }
@@ -142,6 +142,25 @@ fn Game.trace_chain(self, chain: [Trader]) -> List<Text> {
     } else {
       not_coming(missed, end.carrier())
     }
+}
+
+// Only here to be proved: `wait F` and `pass F` do just what a trace of F shows. A longer chain is
+// this step over again, as `follow_chain` claims.
+pub fn ride_matches_trace(take game: Game, trader: Trader) -> Bool {
+  claim result
+
+  if game.errand.is_home() { return true }
+  before = game.errand
+  stops = planner.follow_chain(game.puzzle.timetable, before, [trader])
+  _ = game.wait_for(trader)
+  _ = game.pass(trader)
+  ridden = game.errand
+  stop = stops.first() else return ridden.favors == before.favors
+  proof price_follows_favors(ridden)
+  proof price_follows_favors(stop)
+  ridden.favors == stop.favors
+    and ridden.turn == stop.turn
+    and ridden.loaf.price() == stop.loaf.price()
 }
 
 // Returns the next meeting, from `start` on, with each boat that could take you.
