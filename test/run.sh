@@ -11,6 +11,11 @@ sed "s/$escape\[[0-9;]*m//g" colored | diff - plain
 
 "$PROGRAM" --help | grep -q usage
 
+# However long a chain is, a trace stops at the first boat that couldn't take you.
+{ printf 't '; yes b,k | head -n 2000000 | tr '\n' ' '; } | "$PROGRAM" 1 --dusk | tail -n 2 > traced
+printf '%s\n' '  K Kossi (nets) has you on turn 9, at ₦1,800' \
+  'Iya Bisi has done you one favor already, and has work to do.' | diff - traced
+
 # A folder can't be read as input.
 status=0
 "$PROGRAM" 1 < . > output 2> errors || status=$?
