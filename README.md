@@ -71,14 +71,21 @@ how a line is read.
   takes the change to the seller.
 - Your marks and your price follow from the order of the boats, by the rules for each cargo. Nothing
   after delivery alters your worth, which is always above 0.
-- No command changes a route, and no house is built on one.
+- No command changes a route or moves dusk, and no house is built on a route.
 - When the game works out two boats' next meeting, they really are side by side then, and not
   sooner. If it finds none, they never meet. `next` stops at the first later turn when a pass works,
   and `wait F` at the first turn when F is alongside.
 - You're never told that you're stranded while there's a way home, however long it would take.
 - The way home that's worked out for a clue, or for the ending, can really be played. No other
-  brings more, or the same sooner, and if none is found, there is none. Choosing what to say about
-  it is only tested.
+  brings more, or the same sooner, and if none is found, there is none. Given a dusk, the same holds
+  among the ways that are in time. Choosing what to say about it is only tested.
+- Dusk is 12 turns after the quickest round trip gets home, and some round trip is in time for it.
+- Neither a scene nor a clue tells you that you can't be home by dusk while you still can. The test
+  behind a scene's warning says yes exactly when no passes could get you to your destination by
+  dusk. That the warning is then shown is only tested.
+- A line whose first word is `trace` or `t` changes nothing. Each pass that a trace works out comes
+  at the first chance, with the turn and the price that `wait` and `pass` then give. It only stops
+  early at home, or at a boat that could never take you. Reading its letters is only tested.
 
 **Checked whenever a map is dealt**
 
@@ -89,9 +96,10 @@ It's proved that no map skips these checks, and that passing them means what's s
 
 **Only tested**
 - That every seed gets a map, and always the same one. A seed that finds none in 200 layouts gets
-  seed 0's. A script wins 103 seeds through the built program.
+  seed 0's. A script wins 103 seeds through the built program, with and without `--dusk`.
 - That what's printed is true. A model player (src/player.tests) reads the routes on turn 0, and
-  checks later maps, routes, waits, refusals, clues and endings against them.
+  checks later maps, routes, waits, refusals, clues, warnings and endings against them. It checks
+  a trace by riding it.
 - That boats stay on the map, and that the seller moves for good.
 - That saying what's being passed never changes who gets it.
 - The rest of reading commands and choosing what each one runs, that looking takes no turn, where
