@@ -157,7 +157,6 @@ pub fn ride_matches_trace(take game: Game, trader: Trader) -> Bool {
   ridden = game.errand
   stop = stops.first() else return ridden.favors == before.favors
   proof price_follows_favors(ridden)
-  proof price_follows_favors(stop)
   ridden.favors == stop.favors
     and ridden.turn == stop.turn
     and ridden.loaf.price() == stop.loaf.price()

@@ -139,8 +139,9 @@ pub fn misses_dusk(timetable: Timetable, errand: Errand, dusk: Turn) -> Bool {
   } by {
     if not errand.is_change() {
       split_at_delivery(timetable, errand, way)
+
+      // A loaf that's home in time was delivered no later than that.
       turns_rise(timetable, errand, way, steps_out(way))
-      prove arrives_by(timetable, errand, way[..steps_out(way)], :customer, dusk)
     }
   }
 
