@@ -1,7 +1,9 @@
 # Notes
 
 ## Open questions about the spec
-None.
+- Should `--dusk-at` allow a race that nobody can win? Its ticket takes any turn from 1 to 999, but
+  rule 9 says that every map can be finished by its dusk, and seed 1 can't be before turn 130. The
+  ticket doesn't name that rule, so it's kept, and a turn that's too early is a bad argument.
 
 ## Rules that must always hold
 1. A pass works exactly when the two boats are side by side and the receiver still has a favor to
@@ -18,6 +20,8 @@ None.
 9. Every map can be finished by its dusk, and nothing that I do moves dusk.
 10. I'm never told that I can't be home by dusk while I still can.
 11. `trace` changes nothing and never lies: riding its chain gives exactly those turns and prices.
+12. Choosing dusk never changes a seed's map, routes or prices.
+13. Choosing the turn that `--dusk` would have picked gives exactly the game that `--dusk` gives.
 
 ## Other rules
 - The change is the small money that the customer pays for the loaf.
@@ -35,10 +39,14 @@ None.
 - I'm told that I'm stranded when my present destination is out of reach, or when the seller's favor
   is spent or would have to be on the way to the customer. Any other loaf that can't get home isn't
   told until delivery, unless it asks for a clue. Being stranded doesn't end the game.
-- With `--dusk`, each scene ends with a warning when my present destination is in reach, but not by
+- With a seed, a `--dusk-at` before its quickest round trip gets home is a bad argument, and the
+  message gives that trip's turn. That very turn is allowed.
+- With no seed, `--dusk-at` plays the first random map that can be finished by then. If none of 100
+  can, it's a bad argument.
+- In a race, each scene ends with a warning when my present destination is in reach, but not by
   dusk. If I'm stranded, I'm told only that. A loaf isn't warned while Mr. Zosu could have it by
   dusk, even on that very turn, or only by spending the seller's favor on the way.
-- With `--dusk`, a clue follows the best way that's in time. If only late ways are left, it says so,
+- In a race, a clue follows the best way that's in time. If only late ways are left, it says so,
   and follows the best of those. An ending in time is compared only with trips that are in time, and
   a late one says how late it is instead.
 - `trace` stops at the first boat that couldn't take me, and says what `pass` would if I'd be in it
