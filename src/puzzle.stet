@@ -84,14 +84,35 @@ pub fn Puzzle.with_dusk(self) -> Puzzle {
   claim identical(result.timetable, @timetable)
   claim result.dusk is some(dusk) and is_soonest_home(@timetable, dusk - 12)
 
+  // Choosing that turn yourself gives exactly the same race.
+  claim result.dusk is some(dusk) and @with_dusk_at(dusk) is some(race) and identical(race, result)
+
+  @with_dusk_at(@soonest_home() + turns_to_spare) else panic("the quickest trip is in time")
+}
+
+// Returns the same map as a race with dusk on this turn, or none if nobody could win it.
+pub fn Puzzle.with_dusk_at(self, dusk: Turn) -> Puzzle? {
+  claim if result is some(race) { identical(race.timetable, @timetable) and race.dusk == dusk }
+
+  // No race that could be won is turned down.
+  claim every way: List<Handoff> {
+    if is_way_home(@timetable, Errand.new(), way) and ends_by(Errand.new(), way, dusk) {
+      result is not none
+    }
+  }
+
+  best = try planner.best_way_home(@timetable, Errand.new(), dusk)
+  Puzzle { timetable: @timetable, best, dusk }
+}
+
+// Returns the turn when the quickest round trip gets home.
+pub fn Puzzle.soonest_home(self) -> Turn {
+  claim is_soonest_home(@timetable, result)
+
   quickest =
     planner.quickest_way_home(@timetable, Errand.new()) else panic("every puzzle has a round trip")
 
-  dusk = quickest.end.turn + turns_to_spare
-  best =
-    planner.best_way_home(@timetable, Errand.new(), dusk) else panic("the quickest trip is in time")
-
-  Puzzle { timetable: @timetable, best, dusk }
+  quickest.end.turn
 }
 
 // Some round trip gets home on this turn, and none does sooner.

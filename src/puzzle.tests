@@ -39,6 +39,22 @@ test "on seed 1, dusk is turn 142, which makes ₦1,400 the best" {
   expect race.dusk == 142 and race.best.end.loaf.price() == 1400 and race.best.end.turn == 130
 }
 
+test "a chosen dusk decides which trip is the best, on the same map" {
+  (dusk, price, home) = each((130, 1400, 130), (177, 1400, 130), (178, 1900, 178), (999, 1900, 178))
+  puzzle = deal(1)
+  race = puzzle.with_dusk_at(dusk) else panic("a trip is in time")
+  check(race)
+  expect race.dusk == dusk and race.timetable == puzzle.timetable
+  expect race.best.end.loaf.price() == price and race.best.end.turn == home
+}
+
+test "dusk can fall as the quickest round trip gets home, and no sooner" {
+  (seed, soonest) = each((1, 130), (3, 141), (7, 114))
+  puzzle = deal(seed)
+  expect puzzle.soonest_home() == soonest and puzzle.with_dusk_at(soonest) is not none
+  expect puzzle.with_dusk_at(soonest - 1) is none and puzzle.with_dusk_at(1) is none
+}
+
 test "the seed decides the map" {
   expect deal(7).timetable == deal(7).timetable
   expect deal(7).timetable != deal(8).timetable
