@@ -43,6 +43,7 @@
   message gives that trip's turn. That very turn is allowed.
 - With no seed, `--dusk-at` plays the first random map that can be finished by then. If none of 100
   can, it's a bad argument.
+- If `--dusk-at` is given twice, only its last value is read.
 - In a race, each scene ends with a warning when my present destination is in reach, but not by
   dusk. If I'm stranded, I'm told only that. A loaf isn't warned while Mr. Zosu could have it by
   dusk, even on that very turn, or only by spending the seller's favor on the way.

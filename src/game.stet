@@ -84,7 +84,7 @@ pub fn Game.respond(edit self, line: Str) -> List<Text> {
   }
 }
 
-const help_notes: Str = "A command can be just its first letter, as in `p f`, except `start`, which takes the whole word. Boats are alongside when their squares share an edge. A pass takes a turn, and uses up the receiver's favor for the whole errand, there and back. Looking is free. With `--dusk`, the game is a race to be home by the turn that the status line gives as dusk."
+const help_notes: Str = "A command can be just its first letter, as in `p f`, except `start`, which takes the whole word. Boats are alongside when their squares share an edge. A pass takes a turn, and uses up the receiver's favor for the whole errand, there and back. Looking is free. With `--dusk`, the game is a race to be home by the turn that the status line gives as dusk. `--dusk-at 178` is the race with dusk on turn 178, or on any other up to 999 that leaves time for a round trip."
 
 const ways_back: Str = "`undo` takes back a pass, and `start` begins again."
 

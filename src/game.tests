@@ -162,6 +162,7 @@ test "help lists every command, and map explains the map" {
   expect Verb.all.all(verb => lines.any(line => line.starts_with("  {verb.name}")))
   expect lines.join(" ").contains("except `start`, which takes the whole word.")
   expect lines.join(" ").contains("With `--dusk`, the game is a race")
+  expect lines.join(" ").contains("`--dusk-at 178` is the race with dusk on turn 178")
   expect game.say("map").contains("@ is the canoe you're in.")
 }
 
@@ -431,4 +432,53 @@ test "in a race, being stranded gets its own message alone, before dusk and afte
   expect reply.ends_with(stranded) and not reply.contains("by dusk")
   expect game.say("clue") == no_way
   expect not game.is_warned_after("undo") and game.say("clue") == no_way
+}
+
+fn new_race_until(seed: Int, dusk: Turn) -> Game {
+  Game(puzzle.deal(seed).with_dusk_at(dusk) else panic("a trip is in time"), :plain)
+}
+
+test "with dusk on turn 178, seed 1's ₦1,900 trip is in time" {
+  var game = new_race_until(1, dusk: 178)
+  expect game.say("trace B K P N W R F Z C D A T S").ends_with("That gets you home by dusk.")
+  expect game.say("clue")
+    == "B Iya Bisi (hot beans) can take you in 1 turn. That way, ₦1,900 gets home on turn 178."
+  expect game.ride("BKPNWRFZCDATS").ends_with(
+    "No loaf could have brought more by dusk, or brought it sooner. You were carried the whole way."
+  )
+}
+
+test "with dusk on turn 177, seed 1's best trip is for ₦1,400" {
+  var game = new_race_until(1, dusk: 177)
+  expect game.say("trace B K P N W R F Z C D A T S").ends_with("home 1 turn after dusk.")
+  expect game.say("clue")
+    == "B Iya Bisi (hot beans) can take you in 1 turn. That way, ₦1,400 gets home on turn 130."
+  expect game.ride("BKPGFZCDATS").contains("more by dusk, or brought it sooner.")
+}
+
+test "the ending counts a richer trip that a later dusk leaves time for" {
+  var game = new_race_until(1, dusk: 200)
+  expect game.say("clue").ends_with("₦1,900 gets home on turn 178.")
+  expect game.ride("BKPGFZCDATS").contains("Another loaf could have brought ₦1,900.")
+}
+
+test "an earlier dusk makes a trip late that `--dusk` leaves time for" {
+  var game = new_race_until(7, dusk: 116)
+  expect game.say("clue").ends_with("gets home on turn 114.")
+  expect not game.ride("TCRKZNGBA").ends_with(warning)
+  expect game.say("trace W S").ends_with("That gets you home by dusk.")
+  expect game.say("trace S").ends_with("That gets you home 1 turn after dusk.")
+  expect game.say("clue").starts_with("W Wale (drinking water) can take you in 7 turns.")
+
+  expect game.is_warned_after("w s")
+  expect game.say("clue").starts_with("You can't be home by dusk.")
+  expect game.ride("S")
+    .ends_with("That is 1 turn after dusk. The takings have been counted without you.")
+}
+
+test "undo and start keep the chosen dusk" {
+  var game = new_race_until(3, dusk: 999)
+  _ = game.ride("T")
+  expect game.say("undo").contains("Turn 6 (dusk 999) | Loaf, ₦1,500 | With S ")
+  expect game.say("start").contains("Turn 0 (dusk 999) | Loaf, ₦1,500 | With S ")
 }

@@ -2,20 +2,36 @@
 import cli
 import io
 import ./game { Game }
-import ./puzzle
+import ./puzzle { Puzzle }
 
 // Cross Makoko as a loaf of bread, and come back as the change. In the game, `trace B K P` shows
 // what a chain of boats would do, and `help` lists the other commands.
 data Options {
-  seed: Int?,   // which map to play (a random one if it's left out)
-  plain: Bool,  // print without color
-  dusk: Bool,   // race to be home by dusk, 12 turns after the quickest round trip
+  seed: Int?,            // which map to play (a random one if it's left out)
+  plain: Bool,           // print without color
+  dusk: Bool,            // race to be home by dusk, 12 turns after the quickest round trip
+  dusk_at: ChosenDusk?,  // race with dusk on this turn, if a trip can be home by then
 }
 
-Options is cli.Cli { seed as "SEED" }
+Options is cli.Cli { seed as "SEED", dusk_at as "--dusk-at TURN" }
+
+type ChosenDusk = Int where 1 <= it <= 999
 
 // A random seed is short, so that it's easy to play again or to pass on.
 const random_seeds = 1_000_000
+
+// Returns the puzzle that the options ask for, with its seed.
+fn choose_puzzle(options: Options) -> (Int, Puzzle) {
+  seed = options.seed else Random.below(random_seeds)
+  dealt = puzzle.deal(seed)
+  dusk = options.dusk_at else return (seed, if options.dusk { dealt.with_dusk() } else { dealt })
+  race = dealt.with_dusk_at(dusk) else fail cli.invalid(
+    "bread",
+    "--dusk-at {dusk} is too early: on seed {seed}, no trip gets home before turn {dealt.soonest_home()}",
+  )
+
+  (seed, race)
+}
 
 fn print(lines: [Text]) {
   for line in lines { Console.print(line) }
@@ -23,9 +39,8 @@ fn print(lines: [Text]) {
 
 fn main() -> u8 {
   options = cli.read<Options>("bread") catch e { return cli.report(e) }
-  seed = options.seed else Random.below(random_seeds)
+  (seed, dealt) = choose_puzzle(options) catch e { return cli.report(e) }
   is_plain = options.plain or Env.get("NO_COLOR") is some(value) and not value.is_empty()
-  dealt = if options.dusk { puzzle.deal(seed).with_dusk() } else { puzzle.deal(seed) }
   var game = Game(dealt, if is_plain { :plain } else { :colored }), input = io.stdin()
 
   Console.print("BREAD OUT, CHANGE BACK (seed {seed})")

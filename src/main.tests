@@ -1,5 +1,5 @@
 // These tests run the real main on a simulated machine.
-import server/scenarios { run_command }
+import server/scenarios { CommandResult, run_command }
 
 fn with_program(scene: fn()) { scenarios.run(main, autostart: false, scene) }
 
@@ -48,5 +48,63 @@ test "--dusk makes a race of the same map, and --help says so" with scenarios {
 
     help = run_command("--help").stdout
     expect help.contains("--dusk") and help.contains("`trace B K P`")
+  })
+}
+
+test "--dusk-at sets dusk on the same map, in any order, and wins over --dusk" with scenarios {
+  with_program(() => {
+    arguments = each(
+      "1 --plain --dusk-at 178",
+      "--dusk-at 178 1 --plain",
+      "1 --plain --dusk --dusk-at 178",
+      "--plain --dusk-at 178 --dusk 1",
+    )
+
+    race = run_command(arguments).stdout.lines()
+    expect race[..17] == run_command("1 --plain").stdout.lines()[..17]
+    expect race[17] == "Turn 0 (dusk 178) | Loaf, ₦1,500 | With S Mama Senami (bread)"
+    expect race[21] == "no arms. Mama Senami counts her takings at dusk, on turn 178."
+    expect run_command("--help").stdout.contains("--dusk-at TURN")
+  })
+}
+
+test "choosing the turn that --dusk would pick gives the same game" with scenarios {
+  moves = "BKPGFZCDATS".char_list().map(letter => "clue\nwait {letter}\npass {letter}\n").join("")
+  with_program(() => {
+    chosen = run_command("1 --dusk-at 142", input: moves)
+    expect chosen.stdout.contains("You are home")
+      and chosen == run_command("1 --dusk", input: moves)
+  })
+}
+
+test "the earliest and the latest dusk can both be chosen" with scenarios {
+  with_program(() => {
+    dusk = each(130, 999)
+    expect run_command("1 --dusk-at {dusk}").stdout.contains("Turn 0 (dusk {dusk}) | ")
+  })
+}
+
+fn refusal(reason: Str) -> CommandResult {
+  CommandResult { exit_code: 2, stderr: "bread: --dusk-at {reason} (see --help)\n" }
+}
+
+test "a dusk that's missing or can't be used is a bad argument" with scenarios {
+  with_program(() => {
+    expect run_command("1 --plain --dusk-at") == refusal("needs a value after it: TURN")
+    for value in ["soon", "1.5"] {
+      expect run_command("1 --plain --dusk-at {value}") == refusal("has to be an integer")
+    }
+
+    for value in [-1, 0, 1000] {
+      expect run_command("1 --plain --dusk-at {value}") == refusal("must be 1 to 999")
+    }
+  })
+}
+
+test "a dusk that nobody could be home by is a bad argument" with scenarios {
+  with_program(() => {
+    dusk = each(1, 129)
+    expect run_command("1 --dusk --dusk-at {dusk}")
+      == refusal("{dusk} is too early: on seed 1, no trip gets home before turn 130")
   })
 }
