@@ -20,8 +20,13 @@ type ChosenDusk = Int where 1 <= it <= 999
 // A random seed is short, so that it's easy to play again or to pass on.
 const random_seeds = 1_000_000
 
+// A dusk may be too early for every map, so the search for a random one has to stop somewhere.
+const max_draws = 100
+
 // Returns the puzzle that the options ask for, with its seed.
 fn choose_puzzle(options: Options) -> (Int, Puzzle) {
+  if options.seed is none and options.dusk_at is some(turn) { return random_race(turn) }
+
   seed = options.seed else Random.below(random_seeds)
   dealt = puzzle.deal(seed)
   dusk = options.dusk_at else return (seed, if options.dusk { dealt.with_dusk() } else { dealt })
@@ -31,6 +36,19 @@ fn choose_puzzle(options: Options) -> (Int, Puzzle) {
   )
 
   (seed, race)
+}
+
+// Draws seeds until one's map can be finished by this dusk.
+fn random_race(dusk: ChosenDusk, draws: Int = max_draws) -> (Int, Puzzle) {
+  for _ in 0..draws {
+    seed = Random.below(random_seeds)
+    if puzzle.deal(seed).with_dusk_at(dusk) is some(race) { return (seed, race) }
+  }
+
+  fail cli.invalid(
+    "bread",
+    "--dusk-at {dusk} is too early: none of {draws} random maps can be finished by then",
+  )
 }
 
 fn print(lines: [Text]) {

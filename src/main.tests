@@ -21,11 +21,14 @@ test "the map is in color unless it's asked not to be" with scenarios {
   })
 }
 
+fn printed_seed(played: CommandResult) -> Text {
+  played.stdout.lines()[0].trim_prefix("BREAD OUT, CHANGE BACK (seed ").trim_suffix(")")
+}
+
 test "a random seed is printed, and plays the same map again" with scenarios {
   with_program(() => {
     first = run_command("")
-    seed = first.stdout.lines()[0].trim_prefix("BREAD OUT, CHANGE BACK (seed ").trim_suffix(")")
-    expect run_command(seed) == first
+    expect run_command(printed_seed(first)) == first
   })
 }
 
@@ -107,4 +110,19 @@ test "a dusk that nobody could be home by is a bad argument" with scenarios {
     expect run_command("1 --dusk --dusk-at {dusk}")
       == refusal("{dusk} is too early: on seed 1, no trip gets home before turn 130")
   })
+}
+
+test "--dusk-at needs no seed, and the one that's printed plays the same race" with scenarios {
+  with_program(() => {
+    first = run_command("--dusk-at 140")
+    expect first.stdout.contains("Turn 0 (dusk 140) | ")
+    expect run_command("{printed_seed(first)} --dusk-at 140") == first
+  })
+}
+
+test "a random race passes over maps that can't be finished by dusk" {
+  // Their quickest round trips get home on turns 130, 141 and 114.
+  for seed in [1, 3, 7] { Random.below.answer_next(seed) }
+  (seed, race) = random_race(120, draws: 3)
+  expect seed == 7 and race.dusk == 120 and race.timetable == puzzle.deal(7).timetable
 }
