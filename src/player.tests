@@ -38,6 +38,16 @@ fn Player.new(seed: Int, is_race: Bool = false) -> Player {
   Player { game, timetable, dusk: quickest.end.turn + 12 }
 }
 
+// Returns a player who has chosen a dusk that leaves the quickest round trip some turns to spare.
+fn Player.with_chosen_dusk(seed: Int, turns_to_spare: Turn) -> Player {
+  player = Player(seed)
+  quickest =
+    planner.quickest_way_home(player.timetable, Errand.new()) else panic("there's a round trip")
+  dusk = quickest.end.turn + turns_to_spare
+  race = puzzle.deal(seed).with_dusk_at(dusk) else panic("the quickest trip is in time")
+  Player { ..player, game: Game(race, :plain), dusk }
+}
+
 // Returns a phrase such as "3 turns after dusk", or none if this turn is in time.
 fn Player.lateness(self) -> Text? {
   match @errand.turn - (try @dusk) {
@@ -416,7 +426,19 @@ test "every reply in a race agrees with those routes too" (seed: Int) {
   player.wander(seed, 100)
 }
 
+test "every reply goes by the dusk that was chosen" (seed: Int, turns_to_spare: u8) {
+  set_time_limit(120s)
+  var player = Player.with_chosen_dusk(seed, turns_to_spare)
+  player.wander(seed, 100)
+}
+
 // Chance may not bring about the cases below, so each has a test of its own.
+
+test "a race with no turns to spare can be won" {
+  var player = Player.with_chosen_dusk(each(1, 3, 7), turns_to_spare: 0)
+  while not player.errand.is_home() { player.follow_clue() }
+  expect player.errand.turn == player.dusk
+}
 
 test "plain pass doesn't choose between two boats" {
   var player = Player(2), choices = 0

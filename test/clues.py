@@ -24,10 +24,12 @@ def play(seed, options):
 
     ending = " ".join(game.stdout.read().split())
     assert "Z" in used and "or brought it sooner" in ending, f"seed {seed}: {ending}"
-    assert ("more by dusk" in ending) == ("--dusk" in options), f"seed {seed}: {ending}"
+    is_race = "--dusk" in options or "--dusk-at" in options
+    assert ("more by dusk" in ending) == is_race, f"seed {seed}: {ending}"
     assert game.wait() == 0
 
 
 for seed in [*range(100), -1, 2**63 - 1, -(2**63)]:
     play(seed, [])
     play(seed, ["--dusk"])
+    play(seed, ["--dusk-at", "999"])
