@@ -5,10 +5,11 @@ to boat until you reach Mr. Zosu, become the change that he pays, and get back t
 has moved. Each trader does one favor per errand, so the quickest way out leaves you no way home.
 
     stet build
-    tmp/main              # a random map
-    tmp/main 1            # the map for seed 1
-    tmp/main 1 --plain    # without color, as when NO_COLOR is set
-    tmp/main 1 --dusk     # the same map, as a race against dusk
+    tmp/main                    # a random map
+    tmp/main 1                  # the map for seed 1
+    tmp/main 1 --plain          # without color, as when NO_COLOR is set
+    tmp/main 1 --dusk           # the same map, as a race against dusk
+    tmp/main 1 --dusk-at 178    # that race, with dusk on turn 178
 
 ## Playing
 Type one command on each line. Its first letter is enough, except for `start`, which takes the whole
@@ -49,6 +50,12 @@ home. Being home on that very turn is in time. On seed 1, dusk is turn 142, so t
 late and ₦1,400 is the best. `clue` and the ending go by the trips that are in time, and a `trace`
 that gets you home says whether it's by dusk. Dusk stops nothing, so you can still finish late.
 
+`--dusk-at 178` is the race with dusk on the turn that you choose, which on seed 1 makes the ₦1,900
+trip just in time. It takes a whole number from 1 to 999, and wins if `--dusk` is given too. Every
+race can be won, so a turn before the seed's quickest round trip gets home is a bad argument, and
+you're told the earliest that would do. On seed 1, that's 130. With no seed, it tries up to 100
+random maps for one that can be finished by then. Few can before turn 110.
+
 You're warned when your present destination can no longer have you by dusk. A loaf that Mr. Zosu
 could still have by then isn't warned, even if the change would be late. Seeing that is the puzzle.
 
@@ -79,7 +86,10 @@ how a line is read.
 - The way home that's worked out for a clue, or for the ending, can really be played. No other
   brings more, or the same sooner, and if none is found, there is none. Given a dusk, the same holds
   among the ways that are in time. Choosing what to say about it is only tested.
-- Dusk is 12 turns after the quickest round trip gets home, and some round trip is in time for it.
+- Every race has a round trip that's in time. Unless you choose it, dusk is 12 turns after the
+  quickest one gets home, and choosing that turn makes exactly the same race.
+- A race that's made for a chosen dusk has that dusk, and the routes that the map had. None is made
+  exactly when no round trip would be in time. Getting from the arguments to a race is only tested.
 - Neither a scene nor a clue tells you that you can't be home by dusk while you still can. The test
   behind a scene's warning says yes exactly when no passes could get you to your destination by
   dusk. That the warning is then shown is only tested.
@@ -96,7 +106,9 @@ It's proved that no map skips these checks, and that passing them means what's s
 
 **Only tested**
 - That every seed gets a map, and always the same one. A seed that finds none in 200 layouts gets
-  seed 0's. A script wins 103 seeds through the built program, with and without `--dusk`.
+  seed 0's. A script wins 103 seeds through the built program, with no race, with `--dusk` and with
+  `--dusk-at 999`.
+- Reading the arguments, and finding a random map for a chosen dusk.
 - That what's printed is true. A model player (src/player.tests) reads the routes on turn 0, and
   checks later maps, routes, waits, refusals, clues, warnings and endings against them. It checks
   a trace by riding it.
