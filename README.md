@@ -60,42 +60,43 @@ You're warned when your present destination can no longer have you by dusk. A lo
 could still have by then isn't warned, even if the change would be late. Seeing that is the puzzle.
 
 ## How sure it is
-The claims say what a way home is in src/ways.stet, and what a loaf is worth in src/worth.stet. They
-cover calls that return, so they don't rule out a crash. They take a boat's place on each turn from
-`Route.at`, which is only tested, and they stop short of the text that's printed, and of most of
-how a line is read.
+The proofs cover what the game works out. Reading what you type and printing the answer are only
+tested, except where a rule below says otherwise. So is looking up a boat's square on a given turn
+(`Route.at`), which the proofs rely on. They don't rule out a crash. They take what a way home is
+from src/ways.stet, and what a loaf is worth from src/worth.stet.
 
 **Proved, for any routes**
 - A pass works exactly when the two boats' squares share an edge and the receiver still has a favor.
-  With no boat named, it works exactly when just one could take you. A refused pass changes nothing,
-  not even what there is to undo, and waiting changes nothing in the errand but the turn.
-- A line that isn't understood changes nothing. Nor does any other but `quit`, unless the game draws
-  the map for it. That no refusal draws one is only tested.
+  With no boat named, it works exactly when just one could take you.
+- A refused pass changes nothing, not even what there is to undo. Nor does a line that isn't
+  understood, or one whose first word is `trace` or `t`.
+- If a reply doesn't draw the map, your errand is as it was, and so is what you can undo. That no
+  refusal draws the map, and that only `quit` or getting home ends the game, is only tested.
 - Only a line whose first word is `start`, `restart`, `undo` or `u` can turn back the clock, or lose
   anything that you could have undone. `undo` takes back one pass at most.
-- Nobody does two favors in one errand. Only `undo` and `start` give them back, which is tested.
+- Nobody does two favors in one errand. That only `undo` and `start` give them back is tested.
 - A pass makes you the change exactly when it's to the customer, and gets you home exactly when it
   takes the change to the seller.
 - Your marks and your price follow from the order of the boats, by the rules for each cargo. Nothing
   after delivery alters your worth, which is always above 0.
 - No command changes a route or moves dusk, and no house is built on a route.
-- When the game works out two boats' next meeting, they really are side by side then, and not
-  sooner. If it finds none, they never meet. `next` stops at the first later turn when a pass works,
-  and `wait F` at the first turn when F is alongside.
-- You're never told that you're stranded while there's a way home, however long it would take.
-- The way home that's worked out for a clue, or for the ending, can really be played. No other
-  brings more, or the same sooner, and if none is found, there is none. Given a dusk, the same holds
-  among the ways that are in time. Choosing what to say about it is only tested.
+- Two boats really are side by side at their next meeting, and not sooner. If the game finds no
+  meeting, there won't be one.
+- Waiting changes nothing in the errand but the turn. `next` stops at the first later turn when a
+  pass works, and `wait F` at the first turn when F is alongside.
+- Each pass in a trace comes at the first chance, with the turn and the price that `wait` and `pass`
+  then give. A trace only stops early at home, or at a boat that could never take you.
+- The message under the map never says that you're stranded while there's a way home, however long
+  it would take. That a clue only says "There's no way home" when it's true is only tested.
+- The best way home, which clues and the ending go by, can really be played. No other brings more,
+  or the same sooner, and if none is found, there is none. In a race, the same holds among the ways
+  that are in time. What a clue or the ending then says about it is only tested.
 - Every race has a round trip that's in time. Unless you choose it, dusk is 12 turns after the
   quickest one gets home, and choosing that turn makes exactly the same race.
-- A race that's made for a chosen dusk has that dusk, and the routes that the map had. None is made
-  exactly when no round trip would be in time. Getting from the arguments to a race is only tested.
-- Neither a scene nor a clue tells you that you can't be home by dusk while you still can. The test
-  behind a scene's warning says yes exactly when no passes could get you to your destination by
-  dusk. That the warning is then shown is only tested.
-- A line whose first word is `trace` or `t` changes nothing. Each pass that a trace works out comes
-  at the first chance, with the turn and the price that `wait` and `pass` then give. It only stops
-  early at home, or at a boat that could never take you. Reading its letters is only tested.
+- Choosing dusk gives a race with that dusk and the same routes. On a given map, a dusk is turned
+  down exactly when no round trip would be in time.
+- You're never told "You can't be home by dusk" while you still can. The game works out correctly
+  whether your destination can still have you by dusk. That it then warns you is only tested.
 
 **Checked whenever a map is dealt**
 
@@ -108,7 +109,8 @@ It's proved that no map skips these checks, and that passing them means what's s
 - That every seed gets a map, and always the same one. A seed that finds none in 200 layouts gets
   seed 0's. A script wins 103 seeds through the built program, with no race, with `--dusk` and with
   `--dusk-at 999`.
-- Reading the arguments, and finding a random map for a chosen dusk.
+- Getting from the arguments to the map and the dusk that they ask for, and finding a random map for
+  a chosen dusk.
 - That what's printed is true. A model player (src/player.tests) reads the routes on turn 0, and
   checks later maps, routes, waits, refusals, clues, warnings and endings against them. It checks
   a trace by riding it.
