@@ -1,5 +1,39 @@
 # Reviews
 
+## 2027-01-06, a second look at the same code (9e12c81)
+
+One small bug, in reading a boat's name. The narration bug in the review below is still there.
+
+### Bug: `pass to A's boat` says that there's no such boat
+- **Input:** `printf "wait A\npass to A's boat\n" | tmp/main 5 --plain`. Nurse Amina (A) is
+  alongside on turn 3, and has her favor.
+- **Right answer:** she takes the loaf. A boat goes by its letter, and NOTES.md says that any boat
+  may be called a boat or a canoe, and that "'s" around a name doesn't matter. `pass to A's` works,
+  and so does `pass to K's boat` on seed 1. Unlike "a boat", "A's boat" can't mean just any boat.
+- **What it did:** it printed "There's no such boat. Name one by its letter, its trader or its
+  cargo." So do `pass A's canoe`, `wait A's boat`, `route (A) canoe` and `route the A boat`. Those
+  ways of naming a boat work for the other 13 letters. The harm is slight, since the refusal costs
+  nothing.
+
+### For the owner to decide
+- **`--dusk 178` plays seed 178, with dusk on turn 133.** It's an easy slip for `--dusk-at 178`. The
+  opening does show both numbers, and with a seed as well, it's refused.
+- **The mistyped `--dusk-a 178` gets "Did you mean --dusk?",** which leads straight to that slip.
+
+### What was tried
+- What's drawn, on 4,000 seeds, with up to 40 random waits and passes on each. Every square of every
+  map, each boat's color and arrow, the path and stops that `route` draws, its moves and meetings
+  from later turns, and who meets whom in `boats` all agreed with the routes printed on turn 0. One
+  `route` line was 81 characters wide, and none was wider.
+- 30,000 seeds in a row with `--dusk`. All the maps differed, and each had a clue that was in time.
+  Dusk ran from turn 106 to 201, and the slowest took 0.3 seconds.
+- The last two tickets' promise that other replies stay as they were. On 300 seeds, random play
+  printed the same as the builds from before `--dusk-at` (with and without `--dusk`) and from before
+  `--dusk`.
+- 1,020 ways of naming a boat, and 23 odd sets of arguments.
+- A terminal, with Ctrl-D on an empty line and in the middle of one, Ctrl-C and an arrow key.
+- Reading the narration of a whole late race, on seed 1.
+
 ## 2027-01-06, after `--dusk-at` (7868efe)
 
 One small bug, in the narration. Nothing was found in passes, routes, prices or dusk.
