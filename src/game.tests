@@ -198,6 +198,15 @@ test "the change isn't told that the seller has left a place where she is" {
   expect reply.contains("has been all the way around since you left her.")
 }
 
+const came_around: Str = "Mama Senami (S) has been all the way around since you left her."
+const moved_on: Str = "Mama Senami (S) is not where you left her."
+
+test "a loaf that was handed back to the seller left her the second time" {
+  (seed, chain, news) = each((364, "DKSCNATRZ", came_around), (49, "DSARBFPZ", moved_on))
+  var game = Game(puzzle.deal(seed), :plain)
+  expect game.ride(chain).contains(news)
+}
+
 test "`pass the bread` asks which boat, and doesn't hand you back to the seller" {
   var game = Game(puzzle.deal(27), :plain)
   _ = game.ride("R")
