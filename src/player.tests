@@ -10,6 +10,7 @@ import ./puzzle
 import ./routes { Route, Square, Turn, round_turns }
 import ./timetable { Timetable }
 import ./traders { Trader }
+import ./ways { Handoff }
 
 type Player {
   game: Game,
@@ -17,6 +18,8 @@ type Player {
   dusk: Turn?,
   errand: Errand = Errand.new(),
   before_passes: List<Errand> = [],
+  // For each pass that still stands, where a map had last shown them in the seller's canoe.
+  left_seller_at: List<Square> = [],
   // How they begin a pass, which should make no difference to it.
   pass_words: Text = "pass",
 }
@@ -204,17 +207,28 @@ fn Player.pass(edit self, line: Str, receiver: Trader) {
     return @is_told(line, "{receiver.called} isn't alongside")
   }
 
+  @left_seller_at.push(
+    if @errand.carrier() == :seller { @look_for_seller() } else { @where_seller_was_left() }
+  )
+
   @before_passes.push(@errand)
   @errand.pass(@timetable, receiver)
   reply = @game.respond(line)
   @check_scene(reply)
-  expect reply.join(" ").contains("is not where you left her")
+  text = reply.join(" ")
+  expect text.contains("is not where you left her")
     == (receiver == :customer and @has_seller_moved())
+  expect text.contains("all the way around since you left her")
+    == (receiver == :customer and not @has_seller_moved())
 }
 
-fn Player.has_seller_moved(self) -> Bool {
-  @timetable.position(:seller, @errand.turn) != @timetable.position(:seller, @before_passes[0].turn)
+fn Player.look_for_seller(edit self) -> Square { drawn_at(@game.respond("map"), :seller, @errand) }
+
+fn Player.where_seller_was_left(self) -> Square {
+  @left_seller_at.last() else panic("the first pass leaves her")
 }
+
+fn Player.has_seller_moved(edit self) -> Bool { @look_for_seller() != @where_seller_was_left() }
 
 fn Player.pass_to_whoever(edit self) {
   match @offers(@errand.turn).filter(((_, turn)) => turn == @errand.turn) {
@@ -257,8 +271,11 @@ fn Player.board(edit self, trader: Trader) {
 fn Player.go_back(edit self, line: Str, errand: Errand) {
   if errand == @errand { return @is_told(line, "Nothing has happened to you yet.") }
   @errand = errand
+  @left_seller_at.truncate(errand.favors.size)
   @check_scene(@game.respond(line))
 }
+
+fn Player.undo(edit self) { @go_back("undo", @before_passes.pop() else Errand.new()) }
 
 fn Player.follow_clue(edit self) {
   timely = planner.best_way_home(@timetable, @errand, @dusk)
@@ -392,7 +409,7 @@ fn Player.wander(edit self, seed: Int, steps: Int) {
       10 => @wait_until("", @errand.turn + 1)
       11 => @wait_for(anybody)
       12 => @wait_for_anybody()
-      13 | 14 => @go_back("undo", @before_passes.pop() else Errand.new())
+      13 | 14 => @undo()
       15 => @check_route("route {anybody.letter}", anybody)
       16 => @check_route("route", @errand.carrier())
       17 => @check_boats()
@@ -430,6 +447,51 @@ test "every reply goes by the dusk that was chosen" (seed: Int, turns_to_spare: 
   set_time_limit(120s)
   var player = Player.with_chosen_dusk(seed, turns_to_spare)
   player.wander(seed, 100)
+}
+
+// Returns every delivery that takes each boat at the first chance, even those that spend the
+// seller.
+fn all_deliveries(timetable: Timetable, errand: Errand, so_far: [Handoff]) -> List<List<Handoff>> {
+  if errand.is_change() { return [so_far] }
+  var ways = List<List<Handoff>>()
+  for meeting in timetable.meetings(errand.carrier(), errand.turn) {
+    if not errand.has_favor(meeting.trader) { continue }
+    var next = copy errand
+    next.wait_until(meeting.turn)
+    next.pass(timetable, meeting.trader)
+    handoff = Handoff { turn: meeting.turn, receiver: meeting.trader }
+    ways.append(all_deliveries(timetable, next, so_far + [handoff]))
+  }
+
+  ways
+}
+
+// Returns whether the loaf goes back to the seller, and delivery finds her on a square where it was
+// passed into or out of her canoe.
+fn is_close_call(seller: Route, way: [Handoff]) -> Bool {
+  back = way.find_where(handoff => handoff.receiver == :seller) else return false
+  on_delivery = seller.at(way[way.size - 1].turn + 1)
+  [0, back, back + 1].any(index => seller.at(way[index].turn) == on_delivery)
+}
+
+test "what delivery says of the seller agrees with the maps, after a return to her" (seed: Int) {
+  set_time_limit(120s)
+
+  // Close calls are rare, so this draws maps until one has some.
+  var rng = random.new(seed)
+  loop {
+    var player = Player(rng.below(1_000_000))
+    ways = all_deliveries(player.timetable, player.errand, [])
+      .filter(way => is_close_call(player.timetable.route(:seller), way))
+
+    // They're played in one game, so that passes that were taken back could mislead it.
+    for way in ways.first_items(3) {
+      for handoff in way { player.board(handoff.receiver) }
+      while player.errand != Errand.new() { player.undo() }
+    }
+
+    if not ways.is_empty() { return }
+  }
 }
 
 // Chance may not bring about the cases below, so each has a test of its own.
