@@ -22,6 +22,7 @@
 11. `trace` changes nothing and never lies: riding its chain gives exactly those turns and prices.
 12. Choosing dusk never changes a seed's map, routes or prices.
 13. Choosing the turn that `--dusk` would have picked gives exactly the game that `--dusk` gives.
+14. What delivery says of Mama Senami agrees with the maps that I was shown.
 
 ## Other rules
 - The change is the small money that the customer pays for the loaf.
@@ -66,6 +67,8 @@
   `pass (bread)` and `pass the bread's canoe` name the seller.
 - `route` lists the meetings that begin in the next 48 turns, each to its end.
 - On delivery I'm told that the seller isn't where I left her only if she's on another square.
+  Where I left her is her square on the turn when I was last passed out of her boat, not counting
+  passes that I took back.
 - The map is in color even in a pipe, unless `--plain` or NO_COLOR says otherwise.
 - Getting home, `quit` and the end of the input all exit with 0. A bad argument or unreadable input
   exits with 2, output that couldn't be written with 101, and a closed pipe with 141.

@@ -245,9 +245,11 @@ fn Game.narrate_pass(self, before: Errand) -> Text {
   story = narrator.handoff(before, @errand)
   if @errand.carrier() != :customer { return story }
 
+  leaving = @before_passes.last_where(errand => errand.carrier() == :seller)
+    else panic("the first pass is out of the seller's canoe")
+
   route = @puzzle.timetable.route(:seller)
-  left_at = route.at(@before_passes[0].turn)
-  "{story} {narrator.seller_whereabouts(left_at, route.at(@errand.turn))}"
+  "{story} {narrator.seller_whereabouts(route.at(leaving.turn), route.at(@errand.turn))}"
 }
 
 fn already_aboard(trader: Trader) -> List<Text> {
