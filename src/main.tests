@@ -126,3 +126,21 @@ test "a random race passes over maps that can't be finished by dusk" {
   (seed, race) = random_race(120, draws: 3)
   expect seed == 7 and race.dusk == 120 and race.timetable == puzzle.deal(7).timetable
 }
+
+fn unseeded_race(dusk: ChosenDusk) -> Options {
+  Options { seed: none, plain: true, dusk: false, dusk_at: dusk }
+}
+
+test "with no seed, dusk on turn 110 starts a game however unlucky the draws are" {
+  set_time_limit(120s)
+  expect puzzle.deal(73).soonest_home() > 110
+  for _ in 0..1000 { Random.below.answer_next(73) }
+  (seed, race) = choose_puzzle(unseeded_race(110))
+  expect race.dusk == 110 and race.timetable == puzzle.deal(seed).timetable
+}
+
+test "with no seed, dusk on turn 109 is refused however lucky the draw would be" {
+  expect puzzle.deal(118291).soonest_home() == 105
+  Random.below.answer_next(118291)
+  expect choose_puzzle(unseeded_race(109)) fails _
+}
