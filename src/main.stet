@@ -25,6 +25,13 @@ const max_draws = 100
 
 // Returns the puzzle that the options ask for, with its seed.
 fn choose_puzzle(options: Options) -> (Int, Puzzle) {
+  // Luck never decides whether a game starts. With no seed, there's one plain limit.
+  claim if options.seed is none { fails == (options.dusk_at is some(turn) and turn < 110) }
+  claim if options.seed is not none { Random.below never called }
+
+  // Going by that limit takes no search.
+  claim if options.seed is none and fails { puzzle.deal never called }
+
   if options.seed is none and options.dusk_at is some(turn) { return random_race(turn) }
 
   seed = options.seed else Random.below(random_seeds)
