@@ -23,6 +23,7 @@
 12. Choosing dusk never changes a seed's map, routes or prices.
 13. Choosing the turn that `--dusk` would have picked gives exactly the game that `--dusk` gives.
 14. What delivery says of Mama Senami agrees with the maps that I was shown.
+15. Whether a game starts depends on my arguments, and never on luck.
 
 ## Other rules
 - The change is the small money that the customer pays for the loaf.
@@ -42,8 +43,8 @@
   told until delivery, unless it asks for a clue. Being stranded doesn't end the game.
 - With a seed, a `--dusk-at` before its quickest round trip gets home is a bad argument, and the
   message gives that trip's turn. That very turn is allowed.
-- With no seed, `--dusk-at` plays the first random map that can be finished by then. If none of 100
-  can, it's a bad argument.
+- With no seed, `--dusk-at` draws a seed, and counts on from it to the first map that can be finished
+  by then. After 999,999 comes 0.
 - If `--dusk-at` is given twice, only its last value is read.
 - In a race, each scene ends with a warning when my present destination is in reach, but not by
   dusk. If I'm stranded, I'm told only that. A loaf isn't warned while Mr. Zosu could have it by

@@ -53,8 +53,11 @@ that gets you home says whether it's by dusk. Dusk stops nothing, so you can sti
 `--dusk-at 178` is the race with dusk on the turn that you choose, which on seed 1 makes the ₦1,900
 trip just in time. It takes a whole number from 1 to 999, and wins if `--dusk` is given too. Every
 race can be won, so a turn before the seed's quickest round trip gets home is a bad argument, and
-you're told the earliest that would do. On seed 1, that's 130. With no seed, it tries up to 100
-random maps for one that can be finished by then. Few can before turn 110.
+you're told the earliest that would do. On seed 1, that's 130.
+
+With no seed, the earliest is 110. Any turn from 110 to 999 always starts a game, on a random map
+that can be finished by then, and any earlier turn is a bad argument. Near 110, finding the map can
+take a few seconds.
 
 You're warned when your present destination can no longer have you by dusk. A loaf that Mr. Zosu
 could still have by then isn't warned, even if the change would be late. Seeing that is the puzzle.

@@ -20,8 +20,8 @@ type ChosenDusk = Int where 1 <= it <= 999
 // A random seed is short, so that it's easy to play again or to pass on.
 const random_seeds = 1_000_000
 
-// A dusk may be too early for every map, so the search for a random one has to stop somewhere.
-const max_draws = 100
+// About one map in 60 can be finished by this turn, and a test shows that there's one.
+const earliest_random_dusk = 110
 
 // Returns the puzzle that the options ask for, with its seed.
 fn choose_puzzle(options: Options) -> (Int, Puzzle) {
@@ -45,17 +45,23 @@ fn choose_puzzle(options: Options) -> (Int, Puzzle) {
   (seed, race)
 }
 
-// Draws seeds until one's map can be finished by this dusk.
-fn random_race(dusk: ChosenDusk, draws: Int = max_draws) -> (Int, Puzzle) {
-  for _ in 0..draws {
-    seed = Random.below(random_seeds)
+// Draws a seed, and counts on from it until a map can be finished by this dusk. Unlike drawing
+// again and again, that's sure to reach one.
+fn random_race(dusk: ChosenDusk) -> (Int, Puzzle) {
+  if dusk < earliest_random_dusk {
+    fail cli.invalid(
+      "bread",
+      "--dusk-at {dusk} is too early: the earliest without a seed is {earliest_random_dusk}",
+    )
+  }
+
+  first = Random.below(random_seeds)
+  for step in 0..random_seeds {
+    seed = (first + step) % random_seeds
     if puzzle.deal(seed).with_dusk_at(dusk) is some(race) { return (seed, race) }
   }
 
-  fail cli.invalid(
-    "bread",
-    "--dusk-at {dusk} is too early: none of {draws} random maps can be finished by then",
-  )
+  panic("some map can be finished by the earliest dusk")
 }
 
 fn print(lines: [Text]) {

@@ -112,6 +112,21 @@ test "a dusk that nobody could be home by is a bad argument" with scenarios {
   })
 }
 
+test "with no seed, a dusk before turn 110 is a bad argument" with scenarios {
+  with_program(() => {
+    dusk = each(1, 105, 109)
+    expect run_command("{each("--plain", "--dusk")} --dusk-at {dusk}")
+      == refusal("{dusk} is too early: the earliest without a seed is 110")
+  })
+}
+
+test "with a seed, dusk can be before turn 110" with scenarios {
+  with_program(() => {
+    played = run_command("118291 --plain --dusk-at 105", input: "clue\n")
+    expect played.exit_code == 0 and played.stdout.ends_with("₦1,050 gets home on\nturn 105.\n")
+  })
+}
+
 test "--dusk-at needs no seed, and the one that's printed plays the same race" with scenarios {
   with_program(() => {
     first = run_command("--dusk-at 140")
@@ -121,26 +136,33 @@ test "--dusk-at needs no seed, and the one that's printed plays the same race" w
 }
 
 test "a random race passes over maps that can't be finished by dusk" {
-  // Their quickest round trips get home on turns 130, 141 and 114.
-  for seed in [1, 3, 7] { Random.below.answer_next(seed) }
-  (seed, race) = random_race(120, draws: 3)
+  // Seed 7's quickest round trip gets home on turn 114. The last seed is followed by the first.
+  Random.below.answer_next(each(3, 7, 999_999))
+  (seed, race) = random_race(120)
   expect seed == 7 and race.dusk == 120 and race.timetable == puzzle.deal(7).timetable
+}
+
+// Every draw gives the same seed.
+type LoadedDice { seed: Int }
+
+LoadedDice is Random {
+  fn below(self, _n: Int) -> Int { @seed }
+  fn bytes(self, _n: Int) -> List<u8> { panic("only seeds are drawn") }
 }
 
 fn unseeded_race(dusk: ChosenDusk) -> Options {
   Options { seed: none, plain: true, dusk: false, dusk_at: dusk }
 }
 
-test "with no seed, dusk on turn 110 starts a game however unlucky the draws are" {
-  set_time_limit(120s)
+test "with no seed, dusk on turn 110 starts a game however unlucky the draws are"
+    with Random = LoadedDice { seed: 73 } {
   expect puzzle.deal(73).soonest_home() > 110
-  for _ in 0..1000 { Random.below.answer_next(73) }
   (seed, race) = choose_puzzle(unseeded_race(110))
   expect race.dusk == 110 and race.timetable == puzzle.deal(seed).timetable
 }
 
-test "with no seed, dusk on turn 109 is refused however lucky the draw would be" {
+test "with no seed, dusk on turn 109 is refused however lucky the draw would be"
+    with Random = LoadedDice { seed: 118291 } {
   expect puzzle.deal(118291).soonest_home() == 105
-  Random.below.answer_next(118291)
   expect choose_puzzle(unseeded_race(109)) fails _
 }

@@ -16,12 +16,14 @@ sed "s/$escape\[[0-9;]*m//g" colored | diff - plain
 printf '%s\n' '  K Kossi (nets) has you on turn 9, at ₦1,800' \
   'Iya Bisi has done you one favor already, and has work to do.' | diff - traced
 
-# The search for a random map gives up on a dusk that's too early for all of them.
+# With no seed, the earliest dusk finds a map, and one that's earlier is refused.
+"$PROGRAM" --dusk-at 110 < /dev/null > output
+grep -q '^Turn 0 (dusk 110) ' output
 status=0
 "$PROGRAM" --dusk-at 1 < /dev/null > output 2> errors || status=$?
 test "$status" -eq 2
 test ! -s output
-echo 'bread: --dusk-at 1 is too early: none of 100 random maps can be finished by then (see --help)' |
+echo 'bread: --dusk-at 1 is too early: the earliest without a seed is 110 (see --help)' |
   diff - errors
 
 # A folder can't be read as input.
