@@ -181,6 +181,33 @@ test "asking for a canoe doesn't spend Nurse Amina's favor" {
   expect game.errand.favors == [:school]
 }
 
+test "boat A can be named as the others can" {
+  var game = Game(puzzle.deal(5), :plain)
+  for line in ["route (A) canoe", "route the A boat"] {
+    expect game.say(line).contains("A Nurse Amina (clinic canoe), from turn 0:")
+  }
+
+  expect game.say("wait A's boat").contains("Turn 3 | ")
+  expect game.say("pass to A's boat").contains("Turn 4 | Loaf, ₦1,500 | With A ")
+}
+
+const no_such_boat: Str = "There's no such boat. Name one by its letter, its trader or its cargo."
+
+test "a fish boat is Folake's, unless Nurse Amina is named too" {
+  var game = Game(puzzle.deal(5), :plain)
+  _ = game.say("wait A")
+  for line in ["pass to a boat", "pass A boat", "pass A F", "pass A, F"] {
+    expect game.say(line) == no_such_boat
+  }
+
+  expect game.say("wait for a smoked fish canoe").contains("Turn 31 | ")
+  for line in ["pass A F", "pass A Folake's boat", "pass A's fish boat"] {
+    expect game.say(line) == no_such_boat
+  }
+
+  expect game.say("pass to a fish boat").contains("Turn 32 | Loaf, smoked, ₦1,100 | With F ")
+}
+
 test "the customer answers to Mr Zosu without the period" {
   var game = new_game()
   _ = game.ride("BKPNWRF")
@@ -227,7 +254,7 @@ test "a pass that says what's passed is still refused unless it names one boat" 
   _ = game.say("wait K")
   before = game
   line = each("pass the bread to", "pass the bread to K P", "pass K the loaf", "wait for me")
-  expect game.say(line) == "There's no such boat. Name one by its letter, its trader or its cargo."
+  expect game.say(line) == no_such_boat
   expect game == before
 }
 
