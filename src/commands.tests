@@ -30,6 +30,54 @@ test "a name is understood as the game prints it, or with no punctuation" {
   expect parse("pass to {name}") == Command { verb: :pass, boat: trader }
 }
 
+test "whatever shows that a letter is a name works for every letter" {
+  verb = each("pass", "pass me to", "wait for", "route")
+  name = each("#'s", "(#)", "#.", "the #", "the #'s")
+  vessel = each("boat", "canoe")
+  for trader in Trader.all {
+    for letter in [trader.letter, trader.letter.lower_ascii()] {
+      for cargo in ["", trader.trade] {
+        expect parse("{verb} {name.replace("#", "{letter}")} {cargo} {vessel}").boat == trader
+      }
+    }
+  }
+}
+
+test "before any cargo's boat, a bare a is the ordinary word" {
+  trader = each(Trader.all)
+  cargo = each("{trader.trade}", "({trader.trade})", "{trader.trade}'s")
+  expect parse("pass to {each("a", "A")} {cargo} {each("boat", "canoe.")}").boat == trader
+}
+
+test "one word for a cargo will do after a" {
+  cargo = each("fish", "smoked", "beans", "corn", "water", "school", "phone", "phones", "cloth")
+  expect parse("pass to a {cargo} boat") == parse("pass to {cargo}")
+}
+
+test "anywhere else, a is Nurse Amina, so another boat on the line makes two" {
+  other = each(Trader.all.filter(trader => trader != :clinic))
+  rest = each(
+    "a {other.letter} boat",
+    "a {other.called}'s boat",
+    "a {other.name}",
+    "a {other.name} {other.letter} boat",
+    "a the {other.trade} boat",
+    "the a {other.trade} boat",
+    "a's {other.trade} boat",
+    "(a) {other.trade} boat",
+    "a. {other.trade} boat",
+    "{other.trade} boat a",
+    "a's boat {other.letter}",
+    "{other.letter} the a canoe",
+  )
+
+  expect parse("pass to {rest}") fails :unknown_boat
+}
+
+test "the seller and the customer aren't cargo" {
+  expect parse("pass a {each("seller", "customer")} boat") fails :unknown_boat
+}
+
 test "two boats on one line are refused, however they're named" {
   one = each(Trader.all)
   other = each(Trader.all.filter(trader => trader != one))
