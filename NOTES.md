@@ -24,6 +24,7 @@
 13. Choosing the turn that `--dusk` would have picked gives exactly the game that `--dusk` gives.
 14. What delivery says of Mama Senami agrees with the maps that I was shown.
 15. Whether a game starts depends on my arguments, and never on luck.
+16. A line that names two boats never hands me to either.
 
 ## Other rules
 - The change is the small money that the customer pays for the loaf.
@@ -63,6 +64,8 @@
   prints "Type `start` in full to begin again, or `pass S` for Mama Senami."
 - Any boat may be called a boat or a canoe, but those words alone don't name one. Periods,
   parentheses and "'s" around a name don't matter.
+- `a.`, `(a)` and `a's` aren't bare, so they always name Nurse Amina. After a bare `a`, any word of
+  a cargo counts as that cargo, as in `a smoked boat`, but `seller` and `customer` don't.
 - A pass that says what's passed gets the reply that it would without those words, even if it says
   so twice: `pass me the bread` is plain `pass`. Capitals and periods don't matter there, but
   `pass (bread)` and `pass the bread's canoe` name the seller.

@@ -32,6 +32,12 @@ Straight after `pass`, the word `bread`, `loaf`, `change` or `me`, with or witho
 So `pass the bread` is plain `pass`, and `pass me to K` is `pass to K`. By her cargo, the seller
 needs `pass to bread`.
 
+A bare `a`, in either case, is the ordinary word only before `boat` or `canoe`, with nothing or just
+a cargo between, and never straight after `the`. Anywhere else it's Nurse Amina's letter. So
+`pass to a fish boat` names Folake, and `pass A boat` names nobody. For Amina, use `pass A`,
+`pass to A's boat` or `pass to the A boat`. A line that names two boats, as `pass A F` does, is
+refused.
+
 `trace` takes letters only, with spaces or commas between, as in `t b,k,p`. It starts from where you
 are, takes each boat at the first chance, and stops at home or at a boat that couldn't take you. It
 changes nothing.

@@ -62,7 +62,7 @@ pub fn parse(line: Str) -> Command {
   if rest.is_empty() { return Command { verb } }
   if not verb.takes_boat { fail Mistake.extra_words }
 
-  boat = find_boat(rest.map(word => unpunctuated(word))) else fail Mistake.unknown_boat
+  boat = find_boat(rest) else fail Mistake.unknown_boat
   Command { verb, boat }
 }
 
@@ -104,8 +104,9 @@ fn skip_player(words: [Str]) -> [Str] {
   }
 }
 
-fn find_boat(words: [Text]) -> Trader? {
-  names = names_in(words)
+fn find_boat(typed: [Str]) -> Trader? {
+  words = typed.map(word => unpunctuated(word))
+  names = names_in(typed)
   var matches = Trader.all.filter(trader => names.all(name => answers_to(trader, name)))
 
   // Two traders do repairs, so "boat repairs" has to count as a whole.
@@ -118,15 +119,29 @@ fn find_boat(words: [Text]) -> Trader? {
 }
 
 // Returns the words that say which boat is meant.
-fn names_in(words: [Text]) -> List<Text> {
+fn names_in(typed: [Str]) -> List<Text> {
   var names = List<Text>()
-  for index, word in words {
-    // "Boat A" is Nurse Amina's, but "a boat" is anybody's.
-    is_article = word == "a" and words.get(index + 1) is some(next) and boat_words.has(next)
-    if not (is_article or filler_words.has(word) or boat_words.has(word)) { names.push(word) }
+  for index in 0..typed.size {
+    word = unpunctuated(typed[index])
+    if not (is_article(typed, index) or filler_words.has(word) or boat_words.has(word)) {
+      names.push(word)
+    }
   }
 
   names
+}
+
+// "A's boat" and "the A boat" are Nurse Amina's, but "a boat" and "a fish boat" don't name her.
+fn is_article(typed: [Str], index: Int) -> Bool {
+  if typed[index] != "a" { return false }
+  if index > 0 and unpunctuated(typed[index - 1]) == "the" { return false }
+  noun = typed[index + 1..].first_where(word => not is_cargo(unpunctuated(word))) else return false
+  boat_words.has(unpunctuated(noun))
+}
+
+fn is_cargo(word: Str) -> Bool {
+  if boat_words.has(word) or word == "seller" or word == "customer" { return false }
+  Trader.all.any(trader => trader.name == word or trader.trade.words().has(word))
 }
 
 fn answers_to(trader: Trader, word: Str) -> Bool {
