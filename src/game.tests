@@ -208,6 +208,16 @@ test "a fish boat is Folake's, unless Nurse Amina is named too" {
   expect game.say("pass to a fish boat").contains("Turn 32 | Loaf, smoked, ₦1,100 | With F ")
 }
 
+test "ordinary punctuation doesn't hide Kossi" {
+  var game = new_game()
+  _ = game.say("wait K")
+  line = each("pass the bread, to K", "pass, K,", "pass Kossi’s boat", "pass (Kossi)'s boat")
+  expect game.say(line).contains("Turn 15 | Loaf, ₦1,500 | With K Kossi (nets)")
+  expect game.say("undo,").contains("Turn 14 | Loaf, ₦1,500 | With S ")
+  expect game.say("trace, K") == "  K Kossi (nets) has you on turn 15, at ₦1,500"
+  expect game.say("pass K,T") == no_such_boat
+}
+
 test "the customer answers to Mr Zosu without the period" {
   var game = new_game()
   _ = game.ride("BKPNWRF")
