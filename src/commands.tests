@@ -93,7 +93,7 @@ test "words that fit every boat don't pick one" {
 // Returns the command or the mistake that a line is read as, which is all that the game sees of it.
 fn reading(line: Str) -> Text {
   command = parse(line) catch mistake { return mistake.name }
-  "{command.verb} {command.boat?.name else ""}"
+  "{command.verb} {command.boat?.name else ""} {command.chain}"
 }
 
 fn each_name_for_the_player() -> Text {
@@ -120,6 +120,44 @@ test "saying what's passed doesn't change how the rest of any line is read" (wor
   }
 }
 
+test "a comma counts as a space anywhere in any command" (words: List<Word>) {
+  comma = each(",", ", ", " ,,")
+  for first in Verb.all.map(verb => "{verb.name}") + ["p", "t", "s", "?", "restart", "swim"] {
+    for size in 0..=min(words.size, 4) {
+      line = ([first] + words[..size].map(word => "{word.name}")).join(" ")
+      expect reading(line.replace(" ", comma)) == reading(line)
+      expect reading("{comma}{line}{comma}") == reading(line)
+    }
+  }
+}
+
+test "commas with no word at all don't wait a turn" {
+  expect parse(each(",", ", ,", " ,,\t")) fails :unknown_verb
+}
+
+table Mark    | before: Str | after: Str {
+  period      | ""          | "."
+  periods     | "."         | "."
+  opening     | "("         | ""
+  closing     | ""          | ")"
+  parentheses | "("         | ")"
+  straight    | ""          | "'s"
+  curly       | ""          | "’S"
+}
+
+test "punctuation around a name doesn't matter, in any order" (marks: List<Mark>) {
+  for trader in Trader.all {
+    for plain in ["{trader.letter}", "{trader.called}", "{trader.trade}"] {
+      var name = copy plain
+      for mark in marks.first_items(5) {
+        name = "{mark.before}{name}{mark.after}"
+        expect parse("pass to {name}").boat == trader
+        expect parse("wait {name} boat").boat == trader
+      }
+    }
+  }
+}
+
 test "saying twice what's passed doesn't name the seller" {
   expect parse(each("pass me the bread", "pass the loaf bread")) == Command { verb: :pass }
 }
@@ -131,7 +169,7 @@ test "anywhere else, bread is the seller's cargo, and the player's other names m
 }
 
 test "bread in parentheses or with a possessive is still the seller" {
-  expect parse(each("pass (bread)", "pass the bread's canoe")).boat == :seller
+  expect parse(each("pass (bread)", "pass the bread's canoe", "pass bread’s")).boat == :seller
 }
 
 test "a line that could mean several things, or nothing, is refused" {
@@ -159,7 +197,8 @@ test "every boat's letter can be in a chain, even twice" {
 }
 
 test "a chain with no letters, or with any other word, is refused" {
-  rest = each("", ",", "B X", "B Kossi", "BK", "B.", "to B", "boat B", "B é", "B;K")
+  rest =
+    each("", ",", "B X", "B Kossi", "BK", "B.", "to B", "boat B", "B é", "B;K", "K’s", "K's", "(K)")
   expect parse("trace {rest}") fails :bad_chain
 }
 
