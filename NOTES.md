@@ -57,13 +57,15 @@
   or its favor would be spent, or else what `wait` would. It ignores letters after I'm home, and
   says nothing of what lies beyond its last boat.
 - `trace` takes bare letters only. With none, or with any other word, such as `BK` or `B.`, it only
-  says how to use it, even if that word comes after I'd be home. Extra commas don't matter.
+  says how to use it, even if that word comes after I'd be home.
 - Undo and clues cost nothing. `hint` and `restart` work for `clue` and `start`. With no pass to take
   back, `undo` goes back to turn 0.
 - Beginning again takes the whole word, and asks nothing. A line whose first word is `s` or `S` only
   prints "Type `start` in full to begin again, or `pass S` for Mama Senami."
 - Any boat may be called a boat or a canoe, but those words alone don't name one. Periods,
-  parentheses and "'s" around a name don't matter.
+  parentheses and "'s" around a name don't matter, in whichever order they come. With a space
+  between, as in `pass K .`, they're a word that names nobody.
+- A line of commas with no word at all is refused as an unknown command, and doesn't wait a turn.
 - `a.`, `(a)` and `a's` aren't bare, so they always name Nurse Amina. After a bare `a`, any word of
   a cargo counts as that cargo, as in `a smoked boat`, but `seller` and `customer` don't.
 - A pass that says what's passed gets the reply that it would without those words, even if it says

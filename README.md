@@ -14,7 +14,7 @@ has moved. Each trader does one favor per errand, so the quickest way out leaves
 ## Playing
 Type one command on each line. Its first letter is enough, except for `start`, which takes the whole
 word. A boat goes by its letter, its trader or its cargo. On seed 1, try `boats`, `route K`,
-`wait K` and `pass K`.
+`wait K` and `pass K`. A comma counts as a space, and a curly apostrophe (’) as a straight one.
 
 | Command | What it does |
 |-|-|

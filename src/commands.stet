@@ -36,7 +36,8 @@ const boat_words: List<Text> = ["boat", "canoe"]
 const player_words: List<Text> = ["bread", "loaf", "change", "me"]
 
 spec fn begins_with(line: Str, word: Str) -> Bool {
-  line.lower_ascii().words().list().first() is some(first) and first == word
+  line.lower_ascii().replace("’", "'").replace(",", " ").words().list().first() is some(first)
+    and first == word
 }
 
 pub spec fn says_start(line: Str) -> Bool {
@@ -52,9 +53,13 @@ pub fn parse(line: Str) -> Command {
   claim if succeeds { (result.verb == :undo) == says_undo(line) }
   claim if succeeds { (result.verb == :trace) == says_trace(line) }
 
-  lower = line.lower_ascii()
-  words = lower.words().list()
-  first = words.first() else return Command { verb: :wait }
+  plain = line.lower_ascii().replace("’", "'").replace(",", " ")
+  words = plain.words().list()
+  first = words.first() else {
+    if line.has(',') { fail Mistake.unknown_verb }
+    return Command { verb: :wait }
+  }
+
   if first == "s" { fail Mistake.stray_s }
   verb = find_verb(first) else fail Mistake.unknown_verb
   if verb == :trace { return Command { verb, chain: parse_chain(words[1..]) } }
@@ -76,15 +81,8 @@ fn find_verb(word: Str) -> Verb? {
 }
 
 fn parse_chain(words: [Str]) -> List<Trader> {
-  var chain = List<Trader>()
-  for word in words {
-    for letter in word.split(',') {
-      if not letter.is_empty() { chain.push(find_letter(letter) else fail Mistake.bad_chain) }
-    }
-  }
-
-  if chain.is_empty() { fail Mistake.bad_chain }
-  chain
+  if words.is_empty() { fail Mistake.bad_chain }
+  words.map(word => find_letter(word) else fail Mistake.bad_chain)
 }
 
 fn find_letter(word: Str) -> Trader? {
@@ -151,4 +149,8 @@ fn answers_to(trader: Trader, word: Str) -> Bool {
 
 const punctuation = ascii_set(".()")
 
-fn unpunctuated(word: Str) -> Text { word.trim_chars(punctuation).trim_suffix("'s") }
+fn unpunctuated(word: Str) -> Text {
+  var name = word.trim_chars(punctuation)
+  while name.strip_suffix("'s") is some(owner) { name = owner.trim_chars(punctuation) }
+  name
+}
