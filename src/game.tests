@@ -218,6 +218,13 @@ test "ordinary punctuation doesn't hide Kossi" {
   expect game.say("pass K,T") == no_such_boat
 }
 
+test "naming both kinds of repairs doesn't hand you to Chidi" {
+  var game = new_game()
+  _ = game.ride("BKPNWRFZ")
+  _ = game.say("wait C")
+  expect game.say("pass to phone repairs, boat repairs") == no_such_boat
+}
+
 test "the customer answers to Mr Zosu without the period" {
   var game = new_game()
   _ = game.ride("BKPNWRF")
