@@ -85,6 +85,28 @@ test "two boats on one line are refused, however they're named" {
   expect parse("pass {each("{one.letter}", "{one.called}")} {name}") fails :unknown_boat
 }
 
+fn ways_to_name(trader: Trader) -> List<Text> {
+  [
+    "the {trader.letter}",
+    "{trader.letter}’s boat",
+    "{trader.called}",
+    "{trader.trade}",
+    "a {trader.trade} canoe",
+  ]
+}
+
+test "any way to name one boat, beside any way to name another, is refused" {
+  one = each(Trader.all)
+  for first in ways_to_name(one) {
+    expect parse("pass to {first}").boat == one
+    for other in Trader.all.filter(trader => trader != one) {
+      for second in ways_to_name(other) {
+        expect parse("pass to {first}, {second}") fails :unknown_boat
+      }
+    }
+  }
+}
+
 test "words that fit every boat don't pick one" {
   verb = each("pass", "pass to", "wait for", "route")
   expect parse("{verb} {each("", "a", "the")} {each("boat", "canoe")}") fails :unknown_boat
