@@ -68,6 +68,7 @@
 - A line of commas with no word at all is refused as an unknown command, and doesn't wait a turn.
 - `a.`, `(a)` and `a's` aren't bare, so they always name Nurse Amina. After a bare `a`, any word of
   a cargo counts as that cargo, as in `a smoked boat`, but `seller` and `customer` don't.
+- "Boat repairs" always names Mr. Zosu, so `pass Chidi, boat repairs` names two boats.
 - A pass that says what's passed gets the reply that it would without those words, even if it says
   so twice: `pass me the bread` is plain `pass`. Capitals and periods don't matter there, but
   `pass (bread)` and `pass the bread's canoe` name the seller.

@@ -103,13 +103,12 @@ fn skip_player(words: [Str]) -> [Str] {
 }
 
 fn find_boat(typed: [Str]) -> Trader? {
-  words = typed.map(word => unpunctuated(word))
   names = names_in(typed)
   var matches = Trader.all.filter(trader => names.all(name => answers_to(trader, name)))
 
   // Two traders do repairs, so "boat repairs" has to count as a whole.
-  if matches.size > 1 {
-    matches.retain(trader => words.join(" ").contains(trader.trade))
+  if typed.map(word => unpunctuated(word)).join(" ").contains(Trader.customer.trade) {
+    matches.retain(trader => trader == :customer)
   }
 
   [only] = matches else return none
