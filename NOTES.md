@@ -1,9 +1,9 @@
 # Notes
 
 ## Open questions about the spec
-- Should `--dusk-at` allow a race that nobody can win? Its ticket takes any turn from 1 to 999, but
-  rule 9 says that every map can be finished by its dusk, and seed 1 can't be before turn 130. The
-  ticket doesn't name that rule, so it's kept, and a turn that's too early is a bad argument.
+- Does `pass boat A, boat F` name two boats? Its `A` is bare and comes before `boat`, so by README.md's
+  limit it's the ordinary word, and the line names only Folake. The same goes for
+  `pass A, fish boat`. A player may well have meant two, which rule 16 would refuse.
 
 ## Rules that must always hold
 1. A pass works exactly when the two boats are side by side and the receiver still has a favor to

@@ -59,7 +59,8 @@ that gets you home says whether it's by dusk. Dusk stops nothing, so you can sti
 `--dusk-at 178` is the race with dusk on the turn that you choose, which on seed 1 makes the ₦1,900
 trip just in time. It takes a whole number from 1 to 999, and wins if `--dusk` is given too. Every
 race can be won, so a turn before the seed's quickest round trip gets home is a bad argument, and
-you're told the earliest that would do. On seed 1, that's 130.
+you're told the earliest that would do. On seed 1, that's 130. A number that doesn't follow
+`--dusk-at` is the seed, so `--dusk 178` races on seed 178.
 
 With no seed, the earliest is 110. Any turn from 110 to 999 always starts a game, on a random map
 that can be finished by then, and any earlier turn is a bad argument. Near 110, finding the map can
@@ -104,6 +105,9 @@ from src/ways.stet, and what a loaf is worth from src/worth.stet.
   quickest one gets home, and choosing that turn makes exactly the same race.
 - Choosing dusk gives a race with that dusk and the same routes. On a given map, a dusk is turned
   down exactly when no round trip would be in time.
+- With no seed, a dusk from 1 to 999 is turned down exactly when it's before turn 110, and then no
+  map is dealt first. That the search always finds a map for the rest is only tested. With a
+  seed, choosing the map and the dusk draws nothing at random.
 - You're never told "You can't be home by dusk" while you still can. The game works out correctly
   whether your destination can still have you by dusk. That it then warns you is only tested.
 
@@ -122,8 +126,9 @@ It's proved that no map skips these checks, and that passing them means what's s
   a chosen dusk.
 - That what's printed is true. A model player (src/player.tests) reads the routes on turn 0, and
   checks later maps, routes, waits, refusals, clues, warnings and endings against them. It checks
-  a trace by riding it.
+  a trace by riding it, and what delivery says of Mama Senami by the maps that it was shown.
 - That boats stay on the map, and that the seller moves for good.
-- That saying what's being passed never changes who gets it.
+- That saying what's being passed never changes who gets it, and that a line that names two boats is
+  refused.
 - The rest of reading commands and choosing what each one runs, that looking takes no turn, where
   `undo` and `start` put you, the colors, the narration and the exit codes.
