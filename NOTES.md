@@ -1,30 +1,25 @@
 # Notes
 
-## Open questions about the spec
-- Does `pass boat A, boat F` name two boats? Its `A` is bare and comes before `boat`, so by README.md's
-  limit it's the ordinary word, and the line names only Folake. The same goes for
-  `pass A, fish boat`. A player may well have meant two, which rule 16 would refuse.
-
 ## Rules that must always hold
 1. A pass works exactly when the two boats are side by side and the receiver still has a favor to
-   give. A refused pass costs me nothing.
-2. Nobody does two favors in one errand, and delivery doesn't give any favors back.
+   give. Nobody does two favors in one errand, and delivery doesn't give any back.
+2. A line that's refused, whether it's a pass or anything else, costs me nothing: no turn, no favor,
+   and nothing that I could have undone.
 3. Routes never cheat. A boat is where its route said it would be, whatever I do, and it never
    jumps, crosses a house or shares a square with another boat.
-4. Every seed allows a round trip, and the same seed always gives the same map.
+4. Every seed allows a round trip, and the same seed always gives the same map. Whether a game
+   starts depends on my arguments, and never on luck.
 5. I'm a loaf until the customer has me, and the change from then on. I only win by reaching the
    seller as the change.
-6. The game never tells me that I'm stranded while there's still a way.
-7. Saying what's being passed never changes who gets it.
-8. A line that's refused costs me nothing: no turn, no favor, and nothing that I could have undone.
-9. Every map can be finished by its dusk, and nothing that I do moves dusk.
-10. I'm never told that I can't be home by dusk while I still can.
-11. `trace` changes nothing and never lies: riding its chain gives exactly those turns and prices.
-12. Choosing dusk never changes a seed's map, routes or prices.
-13. Choosing the turn that `--dusk` would have picked gives exactly the game that `--dusk` gives.
-14. What delivery says of Mama Senami agrees with the maps that I was shown.
-15. Whether a game starts depends on my arguments, and never on luck.
-16. A line that names two boats never hands me to either.
+6. Every map can be finished by its dusk, and nothing that I do moves dusk. Choosing dusk never
+   changes a seed's map, routes or prices, and choosing the turn that `--dusk` would have picked
+   gives exactly the game that `--dusk` gives.
+7. I'm never told that I'm stranded while there's still a way, or that I can't be home by dusk while
+   I still can.
+8. `trace` changes nothing and never lies: riding its chain gives exactly those turns and prices.
+9. What delivery says of Mama Senami agrees with the maps that I was shown.
+10. Saying what's being passed never changes who gets it, and a line that names two boats never
+    hands me to either.
 
 ## Other rules
 - The change is the small money that the customer pays for the loaf.

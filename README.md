@@ -36,7 +36,8 @@ A bare `a`, in either case, is the ordinary word only before `boat` or `canoe`, 
 a cargo between, and never straight after `the`. Anywhere else it's Nurse Amina's letter. So
 `pass to a fish boat` names Folake, and `pass A boat` names nobody. For Amina, use `pass A`,
 `pass to A's boat` or `pass to the A boat`. A line that names two boats, as `pass A F` does, is
-refused.
+refused. But `pass boat A, boat F` and `pass A, fish boat` name only Folake, since the comma counts
+as a space and the `A` is then the ordinary word.
 
 `trace` takes letters only, with spaces or commas between, as in `t b,k,p`. It starts from where you
 are, takes each boat at the first chance, and stops at home or at a boat that couldn't take you. It
