@@ -15,9 +15,9 @@ import ./ways { Handoff, ends_by, is_way_home }
 const text_width = 78.0
 
 pub type Game {
-  puzzle: Puzzle,
+  pub readonly puzzle: Puzzle,
   palette: Palette,
-  errand: Errand = Errand.new(),
+  pub readonly errand: Errand = Errand.new(),
   before_passes: List<Errand> = [],
   wait_count: Int = 0,
   has_quit: Bool = false,
