@@ -1,18 +1,20 @@
 // A player who sees only what the game prints. They read every route on turn 0, keep their own
 // record of the errand, and check each reply against what those routes and the rules predict. They
 // use the errand and the planner, which are proved, and none of the code that writes the replies.
+// The tests that use them are in player_games.tests and player_close_calls.tests.
 import random
 import ./errand { Errand }
-import ./fixtures { follow }
 import ./game { Game }
 import ./planner
+import ./player_screen {
+  drawn_at, from_now, letter, listed_turns, name, printed_timetable, printed_trail,
+}
 import ./puzzle
-import ./routes { Route, Square, Turn, round_turns }
+import ./routes { Square, Turn, round_turns }
 import ./timetable { Timetable }
 import ./traders { Trader }
-import ./ways { Handoff }
 
-type Player {
+pub data Player {
   game: Game,
   timetable: Timetable,
   dusk: Turn?,
@@ -24,32 +26,30 @@ type Player {
   pass_words: Text = "pass",
 }
 
-fn Player.new(seed: Int, is_race: Bool = false) -> Player {
+// A chosen dusk leaves the quickest round trip this many turns to spare.
+pub type Race = no_dusk | usual_dusk | chosen_dusk(turns_to_spare: Turn)
+
+// The routes are read before any race is set up, so a race that changed them would be caught.
+pub fn Player.new(seed: Int, race: Race = :no_dusk) -> Player {
   dealt = puzzle.deal(seed)
-  var game = Game(if is_race { dealt.with_dusk() } else { dealt }, :plain), routes = List<Route>()
-  for trader in Trader.all {
-    reply = game.respond("route {trader.letter}")
-    trail = printed_trail(reply, trader, Errand.new())
-    var route = Route { round: [trail[0]; round_turns], opening: copy trail[..round_turns] }
-    for turn in 0..round_turns { route.round[turn] = trail[round_turns + turn] }
-    routes.push(route)
-  }
-
-  timetable = Timetable { routes }
-  if not is_race { return Player { game, timetable, dusk: none } }
+  timetable = printed_timetable(Game(dealt, :plain))
   quickest = planner.quickest_way_home(timetable, Errand.new()) else panic("there's a round trip")
-  Player { game, timetable, dusk: quickest.end.turn + 12 }
+  match race {
+    :no_dusk => Player { game: Game(dealt, :plain), timetable, dusk: none }
+    :usual_dusk => Player {
+      game: Game(dealt.with_dusk(), :plain),
+      timetable,
+      dusk: quickest.end.turn + 12,
+    }
+    :chosen_dusk(turns_to_spare) => {
+      dusk = quickest.end.turn + turns_to_spare
+      chosen = dealt.with_dusk_at(dusk) else panic("the quickest trip is in time")
+      Player { game: Game(chosen, :plain), timetable, dusk }
+    }
+  }
 }
 
-// Returns a player who has chosen a dusk that leaves the quickest round trip some turns to spare.
-fn Player.with_chosen_dusk(seed: Int, turns_to_spare: Turn) -> Player {
-  player = Player(seed)
-  quickest =
-    planner.quickest_way_home(player.timetable, Errand.new()) else panic("there's a round trip")
-  dusk = quickest.end.turn + turns_to_spare
-  race = puzzle.deal(seed).with_dusk_at(dusk) else panic("the quickest trip is in time")
-  Player { ..player, game: Game(race, :plain), dusk }
-}
+// What the player works out for themselves.
 
 // Returns a phrase such as "3 turns after dusk", or none if this turn is in time.
 fn Player.lateness(self) -> Text? {
@@ -62,46 +62,6 @@ fn Player.lateness(self) -> Text? {
 
 fn Player.by_dusk(self) -> Text {
   if @dusk is none { "" } else { " by dusk" }
-}
-
-fn name(trader: Trader) -> Text { "{trader.letter} {trader.called} ({trader.trade})" }
-
-fn letter(trader: Trader, errand: Errand) -> Char {
-  if errand.favors.has(trader) { trader.letter.lower_ascii() } else { trader.letter }
-}
-
-fn from_now(turns: Int) -> Text {
-  match turns {
-    0 => "now"
-    1 => "in 1 turn"
-    else => "in {turns} turns"
-  }
-}
-
-// Finds a boat on the map at the top of a reply.
-fn drawn_at(reply: [Text], trader: Trader, errand: Errand) -> Square {
-  sign = if trader == errand.carrier() { '@' } else { letter(trader, errand) }
-  for y, row in reply[1..16] {
-    if row.char_list().find(sign) is some(column) {
-      return Square { x: i16(column / 2), y: i16(y) }
-    }
-  }
-
-  panic("a boat isn't on the map")
-}
-
-// Returns where a reply to `route` says that the boat will be, for at least two rounds.
-fn printed_trail(reply: [Text], trader: Trader, errand: Errand) -> List<Square> {
-  text = reply[16..].join(" ")
-  heading = "{name(trader)}, from turn {errand.turn}: "
-  expect text.starts_with(heading)
-  (moves, _) = text[heading.size..].cut_text(", and around again every 24 turns.")
-  (first, rest) = moves.cut_text(". Then ")
-
-  var trail: List<Square> = [drawn_at(reply, trader, errand)]
-  follow(first, edit trail)
-  for _ in 0..2 { follow(rest else first, edit trail) }
-  trail
 }
 
 fn Player.are_alongside(self, one: Trader, other: Trader, turn: Turn) -> Bool {
@@ -121,11 +81,27 @@ fn Player.first_meetings(self, trader: Trader, start: Turn) -> Map<Trader, Turn>
 }
 
 // Returns the boats with a favor that are going to come alongside, soonest first.
-fn Player.offers(self, start: Turn) -> List<(Trader, Turn)> {
+pub fn Player.offers(self, start: Turn) -> List<(Trader, Turn)> {
   @first_meetings(@errand.carrier(), start)
     .map((trader, turn) => (trader, turn))
     .filter(((trader, _)) => not @errand.favors.has(trader))
 }
+
+// Returns the next boat on the best way home, or else any boat that's coming.
+pub fn Player.likely_boat(self) -> Trader? {
+  planner.best_way_home(@timetable, @errand)?.handoffs.first()?.receiver
+    else @offers(@errand.turn).first().map(((trader, _)) => trader)
+}
+
+fn Player.look_for_seller(edit self) -> Square { drawn_at(@game.respond("map"), :seller, @errand) }
+
+fn Player.where_seller_was_left(self) -> Square {
+  @left_seller_at.last() else panic("the first pass leaves her")
+}
+
+pub fn Player.has_seller_moved(edit self) -> Bool { @look_for_seller() != @where_seller_was_left() }
+
+// Checks of a scene, and of a reply that should change nothing.
 
 fn Player.check_scene(self, reply: [Text]) {
   errand = @errand
@@ -194,13 +170,15 @@ fn Player.check_ending(self, text: Str) {
 }
 
 // Types a line that should be turned down with these words, and cost nothing.
-fn Player.is_told(edit self, line: Str, words: Str) {
+pub fn Player.is_told(edit self, line: Str, words: Str) {
   before = @game
   expect @game.respond(line).join(" ").contains(words)
   expect @game == before
 }
 
-fn Player.pass(edit self, line: Str, receiver: Trader) {
+// Moves. Each types a line, and checks the reply.
+
+pub fn Player.pass(edit self, line: Str, receiver: Trader) {
   if receiver == @errand.carrier() { return @is_told(line, "with {receiver.called} already") }
   if @errand.favors.has(receiver) { return @is_told(line, "{receiver.called} has done you one") }
   if not @are_alongside(@errand.carrier(), receiver, @errand.turn) {
@@ -222,15 +200,7 @@ fn Player.pass(edit self, line: Str, receiver: Trader) {
     == (receiver == :customer and not @has_seller_moved())
 }
 
-fn Player.look_for_seller(edit self) -> Square { drawn_at(@game.respond("map"), :seller, @errand) }
-
-fn Player.where_seller_was_left(self) -> Square {
-  @left_seller_at.last() else panic("the first pass leaves her")
-}
-
-fn Player.has_seller_moved(edit self) -> Bool { @look_for_seller() != @where_seller_was_left() }
-
-fn Player.pass_to_whoever(edit self) {
+pub fn Player.pass_to_whoever(edit self) {
   match @offers(@errand.turn).filter(((_, turn)) => turn == @errand.turn) {
     [] => @is_told(@pass_words, "No boat with a favor is alongside.")
     [(only, _)] => @pass(@pass_words, only)
@@ -238,7 +208,7 @@ fn Player.pass_to_whoever(edit self) {
   }
 }
 
-fn Player.wait_until(edit self, line: Str, turn: Turn) {
+pub fn Player.wait_until(edit self, line: Str, turn: Turn) {
   turns = turn - @errand.turn
   @errand.wait_until(turn)
   reply = @game.respond(line)
@@ -246,7 +216,7 @@ fn Player.wait_until(edit self, line: Str, turn: Turn) {
   expect reply.any(printed => printed.starts_with("{turns} turns go by.")) == (turns > 1)
 }
 
-fn Player.wait_for(edit self, trader: Trader) {
+pub fn Player.wait_for(edit self, trader: Trader) {
   line = "wait {trader.letter}"
   if trader == @errand.carrier() { return @is_told(line, "with {trader.called} already") }
   match @first_meetings(@errand.carrier(), @errand.turn).get(trader) {
@@ -263,21 +233,21 @@ fn Player.wait_for_anybody(edit self) {
   }
 }
 
-fn Player.board(edit self, trader: Trader) {
+pub fn Player.board(edit self, trader: Trader) {
   @wait_for(trader)
   @pass("{@pass_words} {trader.letter}", trader)
 }
 
-fn Player.go_back(edit self, line: Str, errand: Errand) {
+pub fn Player.go_back(edit self, line: Str, errand: Errand) {
   if errand == @errand { return @is_told(line, "Nothing has happened to you yet.") }
   @errand = errand
   @left_seller_at.truncate(errand.favors.size)
   @check_scene(@game.respond(line))
 }
 
-fn Player.undo(edit self) { @go_back("undo", @before_passes.pop() else Errand.new()) }
+pub fn Player.undo(edit self) { @go_back("undo", @before_passes.pop() else Errand.new()) }
 
-fn Player.follow_clue(edit self) {
+pub fn Player.follow_clue(edit self) {
   timely = planner.best_way_home(@timetable, @errand, @dusk)
   is_late = timely is none
   found = timely else planner.best_way_home(@timetable, @errand)
@@ -294,20 +264,9 @@ fn Player.follow_clue(edit self) {
   @board(next.receiver)
 }
 
-// Returns the turns in a list such as "5-7, 20".
-fn listed_turns(list: Str) -> List<Int> {
-  var turns = List<Int>()
-  for span in list.split_text(", ") {
-    (first, last) = span.cut('-')
-    start = first.to_int() else panic("a span starts with a turn")
-    end = (last else first).to_int() else panic("a span ends with a turn")
-    for turn in start..=end { turns.push(turn) }
-  }
+// Checks of the commands that only look.
 
-  turns
-}
-
-fn Player.check_route(edit self, line: Str, trader: Trader) {
+pub fn Player.check_route(edit self, line: Str, trader: Trader) {
   @is_told(line, name(trader))
   reply = @game.respond(line)
   now = @errand.turn
@@ -358,7 +317,7 @@ fn Player.check_boats(edit self) {
 
 // Traces a chain, and checks the reply by riding it in a copy of the game. `choose` gives each boat
 // from where that ride has got to.
-fn Player.check_trace(edit self, size: Int, choose: fn(Player) -> Trader) {
+pub fn Player.check_trace(edit self, size: Int, choose: fn(Player) -> Trader) {
   var rider = copy self, line = "trace", expected = List<Text>(), has_stopped = false
   for _ in 0..size {
     trader = choose(rider)
@@ -384,18 +343,14 @@ fn Player.check_trace(edit self, size: Int, choose: fn(Player) -> Trader) {
   expect @game == game
 }
 
-// Returns the next boat on the best way home, or else any boat that's coming.
-fn Player.likely_boat(self) -> Trader? {
-  planner.best_way_home(@timetable, @errand)?.handoffs.first()?.receiver
-    else @offers(@errand.turn).first().map(((trader, _)) => trader)
-}
+// Random play.
 
 const ways_to_say_pass: List<Text> = [
   "pass", "pass the bread", "p loaf", "pass the change", "P me.",
 ]
 
 // Plays until they're home, with a mix of good moves, bad moves and mistakes.
-fn Player.wander(edit self, seed: Int, steps: Int) {
+pub fn Player.wander(edit self, seed: Int, steps: Int) {
   var rng = random.new(seed)
   @check_scene(@game.opening())
   for _ in 0..steps {
@@ -428,185 +383,5 @@ fn Player.wander(edit self, seed: Int, steps: Int) {
 
     expect @game.is_over() == @errand.is_home()
     if @game.is_over() { return }
-  }
-}
-
-test "every reply agrees with the routes that were printed on turn 0" (seed: Int) {
-  set_time_limit(120s)
-  var player = Player(seed)
-  player.wander(seed, 100)
-}
-
-test "every reply in a race agrees with those routes too" (seed: Int) {
-  set_time_limit(120s)
-  var player = Player(seed, is_race: true)
-  player.wander(seed, 100)
-}
-
-test "every reply goes by the dusk that was chosen" (seed: Int, turns_to_spare: u8) {
-  set_time_limit(120s)
-  var player = Player.with_chosen_dusk(seed, turns_to_spare)
-  player.wander(seed, 100)
-}
-
-// Returns every delivery that takes each boat at the first chance, even those that spend the
-// seller.
-fn all_deliveries(timetable: Timetable, errand: Errand, so_far: [Handoff]) -> List<List<Handoff>> {
-  if errand.is_change() { return [so_far] }
-  var ways = List<List<Handoff>>()
-  for meeting in timetable.meetings(errand.carrier(), errand.turn) {
-    if not errand.has_favor(meeting.trader) { continue }
-    var next = copy errand
-    next.wait_until(meeting.turn)
-    next.pass(timetable, meeting.trader)
-    handoff = Handoff { turn: meeting.turn, receiver: meeting.trader }
-    ways.append(all_deliveries(timetable, next, so_far + [handoff]))
-  }
-
-  ways
-}
-
-// Returns whether the loaf goes back to the seller, and delivery finds her on a square where it was
-// passed into or out of her canoe.
-fn is_close_call(seller: Route, way: [Handoff]) -> Bool {
-  back = way.find_where(handoff => handoff.receiver == :seller) else return false
-  on_delivery = seller.at(way[way.size - 1].turn + 1)
-  [0, back, back + 1].any(index => seller.at(way[index].turn) == on_delivery)
-}
-
-test "what delivery says of the seller agrees with the maps, after a return to her" (seed: Int) {
-  set_time_limit(120s)
-
-  // Close calls are rare, so this draws maps until one has some.
-  var rng = random.new(seed)
-  loop {
-    var player = Player(rng.below(1_000_000))
-    ways = all_deliveries(player.timetable, player.errand, [])
-      .filter(way => is_close_call(player.timetable.route(:seller), way))
-
-    // They're played in one game, so that passes that were taken back could mislead it.
-    for way in ways.first_items(3) {
-      for handoff in way { player.board(handoff.receiver) }
-      while player.errand != Errand.new() { player.undo() }
-    }
-
-    if not ways.is_empty() { return }
-  }
-}
-
-// Chance may not bring about the cases below, so each has a test of its own.
-
-test "a race with no turns to spare can be won" {
-  var player = Player.with_chosen_dusk(each(1, 3, 7), turns_to_spare: 0)
-  while not player.errand.is_home() { player.follow_clue() }
-  expect player.errand.turn == player.dusk
-}
-
-test "plain pass doesn't choose between two boats" {
-  var player = Player(2), choices = 0
-  while not player.errand.is_home() {
-    var idler = copy player
-    for turn in player.errand.turn + 1..=player.errand.turn + round_turns {
-      idler.wait_until("wait", turn)
-      if idler.offers(turn).count(((_, first)) => first == turn) > 1 {
-        idler.is_told("pass", "More than one boat could take you. Say which.")
-        choices += 1
-      }
-    }
-
-    player.follow_clue()
-  }
-
-  expect choices > 0
-}
-
-test "undo takes back the last real pass, whatever has been refused since" {
-  var player = Player(1)
-  player.board(:beans)
-  player.wait_for(:nets)
-  before = player.errand
-  player.pass_to_whoever()
-  for trader in [Trader.beans, :nets, :customer] { player.pass("pass {trader.letter}", trader) }
-  expect player.errand.favors == [:beans, :nets]
-  player.go_back("undo", before)
-}
-
-test "each delivery says truly whether the seller is where you left her" {
-  set_time_limit(120s)
-  start = Player(each(49, 197))
-  var answers = Set<Bool>()
-  for delivery in planner.ways_to_destination(start.timetable, start.errand) {
-    var player = copy start
-    for handoff in delivery.handoffs { player.board(handoff.receiver) }
-    answers.add(player.has_seller_moved())
-  }
-
-  expect answers.size == 2
-}
-
-test "the ending doesn't call a slower trip the best" {
-  var player = Player(1)
-  while not player.errand.is_change() { player.follow_clue() }
-  for _ in 0..round_turns { player.wait_until("wait", player.errand.turn + 1) }
-  while not player.errand.is_home() { player.follow_clue() }
-  expect player.game.respond("map").join(" ").contains("one could have done it in 178 turns.")
-}
-
-test "the ending doesn't call a poorer trip the best" {
-  var player = Player(1)
-  deliveries = planner.ways_to_destination(player.timetable, player.errand)
-  poorest = deliveries
-      .filter(way => not planner.is_stranded(player.timetable, way.end))
-      .min_by(way => way.end.loaf.price())
-    else panic("there's a round trip")
-
-  for handoff in poorest.handoffs { player.board(handoff.receiver) }
-  while not player.errand.is_home() { player.follow_clue() }
-  expect player.game.respond("map").join(" ").contains("Another loaf could have brought ₦1,900.")
-}
-
-test "an ending in time is compared only with trips that are in time" {
-  player = Player(1201, is_race: true)
-  deliveries = planner.ways_to_destination(player.timetable, player.errand)
-  var prices = Set<Int>()
-  for delivery in deliveries {
-    if planner.best_way_home(player.timetable, delivery.end, player.dusk) is none { continue }
-    var racer = copy player
-    for handoff in delivery.handoffs { racer.board(handoff.receiver) }
-    while not racer.errand.is_home() { racer.follow_clue() }
-    prices.add(racer.errand.loaf.price())
-  }
-
-  expect prices.size > 1
-}
-
-test "a clue's price and turn come true" {
-  var player = Player(each(1, 2, 3))
-  clue = player.game.respond("clue").join(" ")
-  while not player.errand.is_home() { player.follow_clue() }
-  price = player.errand.loaf.price().with_commas()
-  expect clue.ends_with("₦{price} gets home on turn {player.errand.turn}.")
-}
-
-test "any boat's route can be inspected partway through the errand" {
-  var player = Player(1)
-  player.board(:beans)
-  for trader in Trader.all { player.check_route("route {trader.letter}", trader) }
-}
-
-test "a route's meetings are right on whichever turn it's inspected" {
-  var player = Player(1)
-  for turn in 1..2 * round_turns {
-    player.wait_until("wait", turn)
-    for trader in Trader.all { player.check_route("route {trader.letter}", trader) }
-  }
-}
-
-test "a trace agrees with the ride, whichever boat comes next at each stage of a trip" {
-  var player = Player(1)
-  while not player.errand.is_home() {
-    for trader in Trader.all { player.check_trace(2, _ => trader) }
-    player.check_trace(14, rider => rider.likely_boat() else :nets)
-    player.follow_clue()
   }
 }
