@@ -3,6 +3,26 @@ import server/scenarios { CommandResult, run_command }
 
 fn with_program(scene: fn()) { scenarios.run(main, autostart: false, scene) }
 
+fn printed_seed(played: CommandResult) -> Text {
+  played.stdout.lines()[0].trim_prefix("BREAD OUT, CHANGE BACK (seed ").trim_suffix(")")
+}
+
+fn refusal(reason: Str) -> CommandResult {
+  CommandResult { exit_code: 2, stderr: "bread: --dusk-at {reason} (see --help)\n" }
+}
+
+// Every draw gives the same seed.
+type LoadedDice { seed: Int }
+
+LoadedDice is Random {
+  fn below(self, _n: Int) -> Int { @seed }
+  fn bytes(self, _n: Int) -> List<u8> { panic("only seeds are drawn") }
+}
+
+fn unseeded_race(dusk: ChosenDusk) -> Options {
+  Options { seed: none, plain: true, dusk: false, dusk_at: dusk }
+}
+
 test "a round trip ends the program, whatever is typed after it" with scenarios {
   best = puzzle.deal(1).best
   moves = best.handoffs.map(each => "wait {each.receiver.letter}\npass {each.receiver.letter}\n")
@@ -19,10 +39,6 @@ test "the map is in color unless it's asked not to be" with scenarios {
     expect run_command("1").stdout.contains("\u{1b}[30;45m@")
     expect not run_command("1 --plain").stdout.contains("\u{1b}")
   })
-}
-
-fn printed_seed(played: CommandResult) -> Text {
-  played.stdout.lines()[0].trim_prefix("BREAD OUT, CHANGE BACK (seed ").trim_suffix(")")
 }
 
 test "a random seed is printed, and plays the same map again" with scenarios {
@@ -87,10 +103,6 @@ test "the earliest and the latest dusk can both be chosen" with scenarios {
   })
 }
 
-fn refusal(reason: Str) -> CommandResult {
-  CommandResult { exit_code: 2, stderr: "bread: --dusk-at {reason} (see --help)\n" }
-}
-
 test "a dusk that's missing or can't be used is a bad argument" with scenarios {
   with_program(() => {
     expect run_command("1 --plain --dusk-at") == refusal("needs a value after it: TURN")
@@ -135,23 +147,11 @@ test "--dusk-at needs no seed, and the one that's printed plays the same race" w
   })
 }
 
-test "a random race passes over maps that can't be finished by dusk" {
+test "a random race passes over maps that can't be finished by dusk"
+    with Random = LoadedDice { seed: each(3, 7, 999_999) } {
   // Seed 7's quickest round trip gets home on turn 114. The last seed is followed by the first.
-  Random.below.answer_next(each(3, 7, 999_999))
-  (seed, race) = random_race(120)
+  (seed, race) = choose_puzzle(unseeded_race(120))
   expect seed == 7 and race.dusk == 120 and race.timetable == puzzle.deal(7).timetable
-}
-
-// Every draw gives the same seed.
-type LoadedDice { seed: Int }
-
-LoadedDice is Random {
-  fn below(self, _n: Int) -> Int { @seed }
-  fn bytes(self, _n: Int) -> List<u8> { panic("only seeds are drawn") }
-}
-
-fn unseeded_race(dusk: ChosenDusk) -> Options {
-  Options { seed: none, plain: true, dusk: false, dusk_at: dusk }
 }
 
 test "with no seed, dusk on turn 110 starts a game however unlucky the draws are"
