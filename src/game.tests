@@ -67,6 +67,28 @@ test "next stops at the first turn when a pass would work" {
   }
 }
 
+test "next and plain pass are enough to get along, and the reports keep up" {
+  var game = new_game(1)
+  expect say(edit game, "pass K") == "Kossi isn't alongside, and nobody here throws food or money."
+  expect say(edit game, "next").contains("B Iya Bisi (hot beans) is alongside now: `pass B`")
+  expect say(edit game, "wait B") == "Iya Bisi is alongside now."
+  expect say(edit game, "pass").contains("Turn 2 | Loaf, with beans, ₦1,800 | With B ")
+  expect say(edit game, "n").contains("6 turns go by. You go on being bread.")
+  expect say(edit game, "p").contains("Turn 9 | Loaf, with beans, ₦1,800 | With K ")
+  expect game.respond("b").has("{"@ k Kossi (nets)".pad_end(58)}S* T P b")
+  expect say(edit game, "route").contains("K Kossi (nets), from turn 9: west 3, north 4, ")
+  expect say(edit game, "").contains("Turn 10 | ")
+}
+
+test "next says so when no boat with a favor is coming" {
+  var game = new_game(39)
+  expect ride(edit game, "DW").contains("You have become ballast.")
+  expect say(edit game, "clue").starts_with("There's no way home from here.")
+  expect say(edit game, "start").contains("That didn't happen. Bread has a short memory.")
+  expect ride(edit game, "DSW").contains("You have become stock.")
+  expect say(edit game, "next") == "No boat with a favor is coming, however long you wait."
+}
+
 test "a trader who has helped says no" {
   var game = new_game(1)
   _ = ride(edit game, "BK")
@@ -95,6 +117,13 @@ test "undo gives back the favor and the loaf, a pass at a time" {
   _ = say(edit game, "undo")
   expect game.errand == Errand.new()
     and say(edit game, "undo") == "Nothing has happened to you yet."
+}
+
+test "a new game has nothing to take back, but does have a hint" {
+  var game = new_game(1)
+  expect say(edit game, each("undo", "start")) == "Nothing has happened to you yet."
+  expect say(edit game, "hint")
+    == "B Iya Bisi (hot beans) can take you in 1 turn. That way, ₦1,900 gets home on turn 178."
 }
 
 test "starting again leaves nothing to undo" {
@@ -128,6 +157,40 @@ test "help lists every command, and map explains the map" {
   expect lines.join(" ").contains("With `--dusk`, the game is a race")
   expect lines.join(" ").contains("`--dusk-at 178` is the race with dusk on turn 178")
   expect say(edit game, "map").contains("@ is the canoe you're in.")
+}
+
+test "help and a question mark print the same page" {
+  var game = new_game(1)
+  page = """
+      pass F        get handed to boat F (just `pass` if only one can take you)
+      wait, wait F  wait one turn (or press Enter), or until F is alongside
+      next          wait until any boat with a favor is alongside
+      boats         list the traders, their cargo and who they meet
+      route F       show where F goes and when (just `route` for your boat)
+      trace B K P   show what passing to those boats in order would do
+      map           show the map again, with its key
+      undo          go back to just before your last pass
+      start         start this errand again
+      clue          ask for the next pass on the best way home
+      help          show this list
+      quit          stop being bread
+    A command can be just its first letter, as in `p f`, except `start`, which
+    takes the whole word. Boats are alongside when their squares share an edge. A
+    pass takes a turn, and uses up the receiver's favor for the whole errand,
+    there and back. Looking is free. With `--dusk`, the game is a race to be home
+    by the turn that the status line gives as dusk. `--dusk-at 178` is the race
+    with dusk on turn 178, or on any other up to 999 that leaves time for a round
+    trip.
+    """
+
+  expect game.respond(each("help", "?")).join("\n") == page
+}
+
+test "quit only ends the game on a line by itself" {
+  var game = new_game(1)
+  expect say(edit game, each("quit f", "next k")) == "That command goes on a line by itself."
+  expect not game.is_over()
+  expect say(edit game, "q") == "You stop. It makes no visible difference." and game.is_over()
 }
 
 test "whatever is typed, the lines fit the screen, and the errand can still be won" {

@@ -44,6 +44,14 @@ test "a fish boat is Folake's, unless Nurse Amina is named too" {
   expect say(edit game, "pass to a fish boat").contains("Turn 32 | Loaf, smoked, ₦1,100 | With F ")
 }
 
+test "a comma doesn't turn a bare a into Nurse Amina, as a period does" {
+  var game = new_game(5)
+  _ = say(edit game, "wait F")
+  expect say(edit game, "pass a. fish boat") == no_such_boat
+  line = each("pass boat A, boat F", "pass A, fish boat")
+  expect say(edit game, line).contains("Turn 32 | Loaf, smoked, ₦1,100 | With F ")
+}
+
 test "ordinary punctuation doesn't hide Kossi" {
   var game = new_game(1)
   _ = say(edit game, "wait K")
@@ -59,6 +67,22 @@ test "naming both kinds of repairs doesn't hand you to Chidi" {
   _ = ride(edit game, "BKPNWRFZ")
   _ = say(edit game, "wait C")
   expect say(edit game, "pass to phone repairs, boat repairs") == no_such_boat
+}
+
+test "route needs words that fit just one boat" {
+  var game = new_game(1)
+  for name in [
+    "repairs",
+    "phone repairs boat repairs",
+    "Chidi, boat repairs",
+    "a seller boat",
+    "K .",
+  ] {
+    expect say(edit game, "route {name}") == no_such_boat
+  }
+
+  expect say(edit game, "route (boat repairs)").contains("Z Mr. Zosu (boat repairs), from turn 0:")
+  expect say(edit game, "route a smoked boat").contains("F Folake (smoked fish), from turn 0:")
 }
 
 test "the customer answers to Mr Zosu without the period" {
@@ -102,6 +126,14 @@ test "the bread boat is still the seller's" {
     .contains("Turn 2 | Loaf, shorter, ₦1,350 | With S ")
   _ = say(edit game, "undo")
   expect say(edit game, "route bread").contains("S Mama Senami (bread), from turn 1:")
+}
+
+test "bread with periods is you, and with other punctuation it's the seller" {
+  var game = new_game(7)
+  line = each("pass (bread)", "pass the bread's canoe")
+  expect say(edit game, line) == "You are with Mama Senami already."
+  expect say(edit game, "pass me THE. bread.").contains("Turn 1 | Loaf, shorter, ₦1,350 | With T ")
+  expect say(edit game, line).contains("Turn 2 | Loaf, shorter, ₦1,350 | With S ")
 }
 
 test "what's passed can be said at delivery, and all the way home" {

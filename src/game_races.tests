@@ -118,6 +118,15 @@ test "a loaf isn't warned while Mr. Zosu could have it by dusk through the selle
   expect say(edit game, "clue").starts_with("You can't be home by dusk.")
 }
 
+test "a clue can say that you'll be late before any warning does" {
+  var game = new_race(186)
+  _ = ride(edit game, "W")
+  for _ in 0..4 { expect not is_warned_after(edit game, "next") }
+  expect say(edit game, "clue")
+    == "You can't be home by dusk. R Risi (roast corn) can take you in 13 turns. That way, ₦1,900 gets home on turn 208."
+  expect is_warned_after(edit game, "next") and game.errand.turn == 95
+}
+
 test "in a race, being stranded gets its own message alone, before dusk and after" {
   var game = new_race(1)
   stranded = "You have become savings. `undo` takes back a pass, and `start` begins again."

@@ -70,6 +70,14 @@ test "--dusk makes a race of the same map, and --help says so" with scenarios {
   })
 }
 
+test "a number after --dusk is the seed" with scenarios {
+  with_program(() => {
+    printed = run_command("--plain --dusk 178", input: "clue\n").stdout
+    expect printed.contains("(seed 178)") and printed.contains("Turn 0 (dusk 133) | ")
+    expect printed.ends_with("That way, ₦1,000 gets home on turn\n121.\n")
+  })
+}
+
 test "--dusk-at sets dusk on the same map, in any order, and wins over --dusk" with scenarios {
   with_program(() => {
     arguments = each(
