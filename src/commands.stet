@@ -2,30 +2,24 @@
 import ./traders { Trader }
 
 // Every verb but `start` can be shortened to its first letter, so no two begin with the same one.
-pub table Verb | takes_boat: Bool | usage: Str     | meaning: Str {
-  pass         | true             | "pass F"       | "get handed to boat F (just `pass` if only one can take you)"
-  wait         | true             | "wait, wait F" | "wait one turn (or press Enter), or until F is alongside"
-  next         | false            | "next"         | "wait until any boat with a favor is alongside"
-  boats        | false            | "boats"        | "list the traders, their cargo and who they meet"
-  route        | true             | "route F"      | "show where F goes and when (just `route` for your boat)"
-  trace        | true             | "trace B K P"  | "show what passing to those boats in order would do"
-  map          | false            | "map"          | "show the map again, with its key"
-  undo         | false            | "undo"         | "go back to just before your last pass"
-  start        | false            | "start"        | "start this errand again"
-  clue         | false            | "clue"         | "ask for the next pass on the best way home"
-  help         | false            | "help"         | "show this list"
-  quit         | false            | "quit"         | "stop being bread"
+pub table Verb | takes_boat: Bool {
+  pass         | true
+  wait         | true
+  next         | false
+  boats        | false
+  route        | true
+  trace        | true
+  map          | false
+  undo         | false
+  start        | false
+  clue         | false
+  help         | false
+  quit         | false
 }
 
 pub data Command { verb: Verb, boat: Trader? = none, chain: List<Trader> = [] }
 
-pub table Mistake | message: Str {
-  unknown_verb    | "Bread can't do that. `help` lists what it can."
-  unknown_boat    | "There's no such boat. Name one by its letter, its trader or its cargo."
-  extra_words     | "That command goes on a line by itself."
-  stray_s         | "Type `start` in full to begin again, or `pass S` for Mama Senami."
-  bad_chain       | "Give the boats' letters in order, as in `trace B K P`."
-}
+pub type Mistake = unknown_verb | unknown_boat | extra_words | stray_s | bad_chain
 
 const filler_words: List<Text> = ["to", "for", "the"]
 

@@ -1,11 +1,15 @@
 // One sitting of the game. It takes a line from the player, and returns the lines to print.
+// None of the wording is here. narrator.stet tells the story, reports.stet gives the facts to plan
+// by, refusals.stet turns a line down, and help.stet says how to play.
 import unicode/wrapping
-import ./commands { Command, Verb, says_start, says_trace, says_undo }
+import ./commands { says_start, says_trace, says_undo }
 import ./errand { Errand, price_follows_favors }
+import ./help
 import ./map { Palette }
 import ./narrator
-import ./planner { Plan }
+import ./planner
 import ./puzzle { Puzzle }
+import ./refusals
 import ./reports
 import ./routes { Turn }
 import ./timetable { Meeting }
@@ -35,8 +39,7 @@ pub fn Game.new(take puzzle: Puzzle, palette: Palette) -> Game { Game { puzzle, 
 pub fn Game.is_over(self) -> Bool { @has_quit or @errand.is_home() }
 
 pub fn Game.opening(self) -> List<Text> {
-  @scene(narrator.opening(@puzzle.dusk))
-    + ["Type `next` to wait for a boat, `boats` to plan, or `help` for the rest."]
+  @scene(narrator.opening(@puzzle.dusk)) + [help.first_steps]
 }
 
 pub fn Game.respond(edit self, line: Str) -> List<Text> {
@@ -59,7 +62,10 @@ pub fn Game.respond(edit self, line: Str) -> List<Text> {
   // Tracing a chain changes nothing.
   claim if says_trace(line) { identical(self, old self) }
 
-  command = commands.parse(line) catch mistake { return paragraph(mistake.message) }
+  command = commands.parse(line) catch mistake {
+    return paragraph(refusals.not_understood(mistake))
+  }
+
   match command.verb {
     :pass => @pass(command.boat)
     :wait => if command.boat is some(boat) {
@@ -71,22 +77,17 @@ pub fn Game.respond(edit self, line: Str) -> List<Text> {
     :boats => reports.boats(@puzzle.timetable, @errand)
     :route => @route(command.boat else @errand.carrier())
     :trace => @trace_chain(command.chain)
-    :map => @scene(map.key())
+    :map => @scene(help.map_key())
     :undo => @go_back_to(@before_passes.last() else Errand.new())
     :start => @go_back_to(Errand.new())
     :clue => paragraph(@clue())
-    :help =>
-      Verb.all.map(verb => "  {verb.usage.pad_end(14)}{verb.meaning}") + paragraph(help_notes)
+    :help => help.command_list() + paragraph(help.notes)
     :quit => {
       @has_quit = true
-      paragraph("You stop. It makes no visible difference.")
+      paragraph(narrator.farewell())
     }
   }
 }
-
-const help_notes: Str = "A command can be just its first letter, as in `p f`, except `start`, which takes the whole word. Boats are alongside when their squares share an edge. A pass takes a turn, and uses up the receiver's favor for the whole errand, there and back. Looking is free. With `--dusk`, the game is a race to be home by the turn that the status line gives as dusk. `--dusk-at 178` is the race with dusk on turn 178, or on any other up to 999 that leaves time for a round trip."
-
-const ways_back: Str = "`undo` takes back a pass, and `start` begins again."
 
 fn paragraph(text: Str) -> List<Text> {
   wrapping.at_spaces(text, text_width, word => F64(word.char_count()))
@@ -106,9 +107,10 @@ fn Game.scene(self, narration: Str) -> List<Text> {
   outlook = if @errand.is_home() {
     paragraph(narrator.ending(@errand, @puzzle.best.end, @puzzle.dusk))
   } else if planner.is_stranded(timetable, @errand) {
-    reports.prospects(timetable, @errand) + paragraph("{narrator.stranding(@errand)} {ways_back}")
+    reports.prospects(timetable, @errand)
+      + paragraph("{narrator.stranding(@errand)} {help.ways_back}")
   } else if @puzzle.dusk is some(dusk) and planner.misses_dusk(timetable, @errand, dusk) {
-    reports.prospects(timetable, @errand) + paragraph("{narrator.too_late()} {ways_back}")
+    reports.prospects(timetable, @errand) + paragraph("{narrator.too_late()} {help.ways_back}")
   } else {
     reports.prospects(timetable, @errand)
   }
@@ -136,11 +138,11 @@ fn Game.trace_chain(self, chain: [Trader]) -> List<Text> {
   missed = chain.get(stops.size) else return lines
   lines
     + if missed == end.carrier() {
-      already_aboard(missed)
+      paragraph(refusals.already_aboard(missed))
     } else if not end.has_favor(missed) {
-      favor_spent(missed)
+      paragraph(refusals.favor_spent(missed))
     } else {
-      not_coming(missed, end.carrier())
+      paragraph(refusals.not_coming(missed, end.carrier()))
     }
 }
 
@@ -214,9 +216,9 @@ fn Game.pass(edit self, named: Trader?) -> List<Text> {
 
   if named is some(receiver) { return @pass_to(receiver) }
   match @offers(@errand.turn).filter(offer => offer.turn == @errand.turn) {
-    [] => paragraph("No boat with a favor is alongside. `next` waits for one.")
+    [] => paragraph(refusals.nobody_alongside)
     [only] => @pass_to(only.trader)
-    else => paragraph("More than one boat could take you. Say which.")
+    else => paragraph(refusals.several_alongside)
   }
 }
 
@@ -229,11 +231,10 @@ fn Game.pass_to(edit self, receiver: Trader) -> List<Text> {
 
   before = @errand
   @errand.pass(@puzzle.timetable, receiver) catch refusal {
-    if receiver == before.carrier() { return already_aboard(receiver) }
+    if receiver == before.carrier() { return paragraph(refusals.already_aboard(receiver)) }
     return match refusal {
-      :no_favor_left => favor_spent(receiver)
-      :not_alongside =>
-        paragraph("{receiver.called} isn't alongside, and nobody here throws food or money.")
+      :no_favor_left => paragraph(refusals.favor_spent(receiver))
+      :not_alongside => paragraph(refusals.not_alongside(receiver))
     }
   }
 
@@ -250,18 +251,6 @@ fn Game.narrate_pass(self, before: Errand) -> Text {
 
   route = @puzzle.timetable.route(:seller)
   "{story} {narrator.seller_whereabouts(route.at(leaving.turn), route.at(@errand.turn))}"
-}
-
-fn already_aboard(trader: Trader) -> List<Text> {
-  paragraph("You are with {trader.called} already.")
-}
-
-fn favor_spent(trader: Trader) -> List<Text> {
-  paragraph("{trader.called} has done you one favor already, and has work to do.")
-}
-
-fn not_coming(trader: Trader, carrier: Trader) -> List<Text> {
-  paragraph("{trader.called} won't be coming alongside {carrier.called}. You'd go stale.")
 }
 
 // Nothing has changed in the errand but the turn, and there's the same to undo.
@@ -294,11 +283,11 @@ fn Game.wait_for(edit self, trader: Trader) -> List<Text> {
   claim identical(self, old self) or @is_alongside(trader, @errand.turn)
 
   carrier = @errand.carrier()
-  if trader == carrier { return already_aboard(trader) }
+  if trader == carrier { return paragraph(refusals.already_aboard(trader)) }
   turn = @puzzle.timetable.next_meeting(carrier, trader, @errand.turn)
-    else return not_coming(trader, carrier)
+    else return paragraph(refusals.not_coming(trader, carrier))
 
-  if turn == @errand.turn { return paragraph("{trader.called} is alongside now.") }
+  if turn == @errand.turn { return paragraph(refusals.no_need_to_wait(trader)) }
   @wait_until(turn)
 }
 
@@ -314,8 +303,7 @@ fn Game.wait_for_anybody(edit self) -> List<Text> {
 
   claim identical(self, old self) or any trader: Trader { @can_take(trader, @errand.turn) }
 
-  offer = @offers(@errand.turn + 1).first()
-    else return paragraph("No boat with a favor is coming, however long you wait.")
+  offer = @offers(@errand.turn + 1).first() else return paragraph(refusals.nobody_coming)
 
   @wait_until(offer.turn)
 }
@@ -323,33 +311,27 @@ fn Game.wait_for_anybody(edit self) -> List<Text> {
 fn Game.go_back_to(edit self, take errand: Errand) -> List<Text> {
   proved require errand.favors.is_prefix_of(@errand.favors)
 
-  if errand == @errand { return paragraph("Nothing has happened to you yet.") }
+  if errand == @errand { return paragraph(refusals.nothing_to_undo) }
   @before_passes.truncate(errand.favors.size)
   @errand = errand
-  @scene("That didn't happen. Bread has a short memory.")
+  @scene(narrator.went_back())
 }
 
 fn Game.clue(self) -> Text {
   claim before narrator.too_late() { not @can_be_home_in_time() }
 
   if planner.best_way_home(@puzzle.timetable, @errand, @puzzle.dusk) is some(plan) {
-    return @next_pass(plan)
+    return reports.clue(plan, @errand.turn)
   }
 
   late_plan = planner.best_way_home(@puzzle.timetable, @errand)
-    else return "There's no way home from here. {ways_back}"
+    else return "{narrator.no_way_home()} {help.ways_back}"
 
-  "{narrator.too_late()} {@next_pass(late_plan)}"
+  "{narrator.too_late()} {reports.clue(late_plan, @errand.turn)}"
 }
 
 spec fn Game.can_be_home_in_time(self) -> Bool {
   any way: List<Handoff> {
     is_way_home(@puzzle.timetable, @errand, way) and ends_by(@errand, way, @puzzle.dusk)
   }
-}
-
-fn Game.next_pass(self, plan: Plan) -> Text {
-  next = plan.handoffs.first() else return "You are home."
-  "{reports.label(next.receiver)} can take you {reports.when(next.turn, @errand.turn)}. That way,"
-    + " {narrator.naira(plan.end.loaf.price())} gets home on turn {plan.end.turn}."
 }

@@ -1,6 +1,7 @@
 // Tests of waiting, passing, clues and going back. The helpers at the top are also for
 // game_naming.tests, game_narration.tests, game_traces.tests and game_races.tests.
 import random
+import ./commands { Verb }
 
 pub fn new_game(seed: Int) -> Game { Game(puzzle.deal(seed), :plain) }
 

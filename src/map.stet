@@ -81,8 +81,3 @@ pub fn draw(
   reset = if palette == :colored { "\u{1b}[0m" } else { "" }
   rows.map(row => row.map(block => block.text_in(palette)).join("") + reset)
 }
-
-pub fn key() -> Text {
-  "@ is the canoe you're in. A capital letter is a trader with a favor to give, and a small letter is"
-    + " one without. After it comes the boat's next move: ^ v < > or a dot for a stop."
-}

@@ -166,6 +166,10 @@ pub fn waited(turns: Turn, after: Errand, earlier_waits: Int) -> Text {
   if turns == 1 { musing } else { "{turns} turns go by. {musing}" }
 }
 
+pub fn went_back() -> Text { "That didn't happen. Bread has a short memory." }
+
+pub fn farewell() -> Text { "You stop. It makes no visible difference." }
+
 pub fn stranding(errand: Errand) -> Text {
   if errand.is_change() {
     "No chain of favors leads back to Mama Senami. You have become savings."
@@ -176,6 +180,8 @@ pub fn stranding(errand: Errand) -> Text {
     "Mama Senami has no favor left for the change. You have become stock."
   }
 }
+
+pub fn no_way_home() -> Text { "There's no way home from here." }
 
 pub fn too_late() -> Text { "You can't be home by dusk." }
 

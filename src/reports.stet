@@ -2,6 +2,7 @@
 import ./errand { Errand }
 import ./loaf { Mark, mark_from }
 import ./narrator { after_dusk, naira }
+import ./planner { Plan }
 import ./routes { Route, Turn, round_turns }
 import ./timetable { Timetable }
 import ./traders { Trader }
@@ -34,6 +35,13 @@ pub fn prospects(timetable: Timetable, errand: Errand) -> List<Text> {
 
     "  {label(meeting.trader)} is alongside {when(meeting.turn, errand.turn)}{note}"
   })
+}
+
+// Gives the first pass of a way home, and how that way ends.
+pub fn clue(plan: Plan, now: Turn) -> Text {
+  next = plan.handoffs.first() else return "You are home."
+  "{label(next.receiver)} can take you {when(next.turn, now)}. That way,"
+    + " {naira(plan.end.loaf.price())} gets home on turn {plan.end.turn}."
 }
 
 // Gives a trace's line for the pass that led to this errand.
