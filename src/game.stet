@@ -16,6 +16,8 @@ import ./timetable { Meeting }
 import ./traders { Trader }
 import ./ways { Handoff, ends_by, is_way_home }
 
+part game_proofs
+
 const text_width = 78.0
 
 pub type Game {
@@ -103,22 +105,24 @@ fn Game.scene(self, narration: Str) -> List<Text> {
   // Nor that they can't be home by dusk while they still can.
   claim before narrator.too_late() { not @can_be_home_in_time() }
 
-  timetable = @puzzle.timetable
-  outlook = if @errand.is_home() {
-    paragraph(narrator.ending(@errand, @puzzle.best.end, @puzzle.dusk))
-  } else if planner.is_stranded(timetable, @errand) {
-    reports.prospects(timetable, @errand)
-      + paragraph("{narrator.stranding(@errand)} {help.ways_back}")
-  } else if @puzzle.dusk is some(dusk) and planner.misses_dusk(timetable, @errand, dusk) {
-    reports.prospects(timetable, @errand) + paragraph("{narrator.too_late()} {help.ways_back}")
-  } else {
-    reports.prospects(timetable, @errand)
+  var lines: List<Text> = [""]
+  lines.append(map.draw(@puzzle.timetable, @errand, @palette))
+  lines.append(paragraph(reports.status(@errand, @puzzle.dusk)))
+  lines.append(paragraph(narration))
+  if @errand.is_home() {
+    return lines + paragraph(narrator.ending(@errand, @puzzle.best.end, @puzzle.dusk))
   }
 
-  var lines: List<Text> = [""]
-  lines.append(map.draw(timetable, @errand, @palette))
-  lines.append(paragraph(reports.status(@errand, @puzzle.dusk)))
-  lines + paragraph(narration) + outlook
+  lines.append(reports.prospects(@puzzle.timetable, @errand))
+  if @warning() is some(warning) { lines.append(paragraph("{warning} {help.ways_back}")) }
+  lines
+}
+
+// A player who's stranded is told only that, even if they're late too.
+fn Game.warning(self) -> Text? {
+  if planner.is_stranded(@puzzle.timetable, @errand) { return narrator.stranding(@errand) }
+  dusk = try @puzzle.dusk
+  if planner.misses_dusk(@puzzle.timetable, @errand, dusk) { narrator.too_late() } else { none }
 }
 
 fn Game.route(self, trader: Trader) -> List<Text> {
@@ -144,24 +148,6 @@ fn Game.trace_chain(self, chain: [Trader]) -> List<Text> {
     } else {
       paragraph(refusals.not_coming(missed, end.carrier()))
     }
-}
-
-// Only here to be proved: `wait F` and `pass F` do just what a trace of F shows. A longer chain is
-// this step over again, as `follow_chain` claims.
-pub fn ride_matches_trace(take game: Game, trader: Trader) -> Bool {
-  claim result
-
-  if game.errand.is_home() { return true }
-  before = game.errand
-  stops = planner.follow_chain(game.puzzle.timetable, before, [trader])
-  _ = game.wait_for(trader)
-  _ = game.pass(trader)
-  ridden = game.errand
-  stop = stops.first() else return ridden.favors == before.favors
-  proof price_follows_favors(ridden)
-  ridden.favors == stop.favors
-    and ridden.turn == stop.turn
-    and ridden.loaf.price() == stop.loaf.price()
 }
 
 // Returns the next meeting, from `start` on, with each boat that could take you.
