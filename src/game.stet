@@ -2,6 +2,7 @@
 // None of the wording is here. narrator.stet tells the story, reports.stet gives the facts to plan
 // by, refusals.stet turns a line down, and help.stet says how to play.
 import unicode/wrapping
+import ./chains
 import ./commands { says_start, says_trace, says_undo }
 import ./errand { Errand, price_follows_favors }
 import ./help
@@ -134,7 +135,7 @@ fn Game.route(self, trader: Trader) -> List<Text> {
 }
 
 fn Game.trace_chain(self, chain: [Trader]) -> List<Text> {
-  stops = planner.follow_chain(@puzzle.timetable, @errand, chain)
+  stops = chains.follow_chain(@puzzle.timetable, @errand, chain)
   lines = stops.map(stop => reports.stop(stop))
   end = stops.last() else @errand
   if end.is_home() { return lines + [reports.homecoming(end, @puzzle.dusk)] }

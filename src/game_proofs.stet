@@ -9,7 +9,7 @@ pub fn ride_matches_trace(take game: Game, trader: Trader) -> Bool {
 
   if game.errand.is_home() { return true }
   before = game.errand
-  stops = planner.follow_chain(game.puzzle.timetable, before, [trader])
+  stops = chains.follow_chain(game.puzzle.timetable, before, [trader])
   _ = game.wait_for(trader)
   _ = game.pass(trader)
   ridden = game.errand
