@@ -1,6 +1,6 @@
 // Goes from boat to boat, taking each at the first chance. `trace` shows one such chain, and the
 // planner's searches are made of the same step.
-import ./errand { Errand }
+import ./errand { Errand, Refusal }
 import ./routes { Turn }
 import ./timetable { Timetable }
 import ./traders { Trader }
@@ -27,45 +27,59 @@ pub spec fn is_first_chance(
     }
 }
 
-// Returns the errand after a pass to the receiver at the first chance, or none if there's no
-// chance.
-pub fn at_first_chance(timetable: Timetable, errand: Errand, receiver: Trader) -> Errand? {
-  claim match result {
-    some(after) => is_first_chance(timetable, errand, receiver, after)
-    none => every turn: Turn { not can_take(timetable, errand, receiver, turn) }
+// Returns the errand after a pass to the receiver at the first chance. If there's no chance, it
+// fails with the refusal that passing or waiting gives.
+pub fn at_first_chance(timetable: Timetable, errand: Errand, receiver: Trader) -> Errand {
+  claim if succeeds {
+    is_first_chance(timetable, errand, receiver, result)
+  } else {
+    every turn: Turn { not can_take(timetable, errand, receiver, turn) }
   }
 
-  if not errand.has_favor(receiver) { return none }
+  // Waiting only helps with a boat that isn't alongside.
+  if errand.refusal(timetable, receiver) is some(reason) and reason is not :not_alongside(_) {
+    fail reason
+  }
+
+  turn = errand.next_meeting(timetable, receiver)
   var after = errand
-  after.wait_until(try timetable.next_meeting(errand.carrier(), receiver, errand.turn))
+  after.wait_until(turn)
   after.pass(timetable, receiver) catch _ { panic("a pass was refused at a meeting") }
   after
 }
 
-spec fn errand_after(errand: Errand, stops: [Errand], count: Int) -> Errand {
-  if 0 < count <= stops.size { stops[count - 1] } else { errand }
+// The errand after each pass along a chain, and the refusal that cut it short, if one did.
+pub data Ride { after_passes: List<Errand>, refusal: Refusal? = none }
+
+spec fn errand_after(errand: Errand, after_passes: [Errand], count: Int) -> Errand {
+  if 0 < count <= after_passes.size { after_passes[count - 1] } else { errand }
 }
 
-// Returns the errand after each pass along the chain, as far as that can be ridden.
-pub fn follow_chain(timetable: Timetable, errand: Errand, chain: [Trader]) -> List<Errand> {
-  claim result.size <= chain.size
-  claim every index, stop in result {
-    before = errand_after(errand, result, index)
-    not before.is_home() and is_first_chance(timetable, before, chain[index], stop)
+// Goes along the chain as far as it can be ridden.
+pub fn follow_chain(timetable: Timetable, errand: Errand, chain: [Trader]) -> Ride {
+  claim result.after_passes.size <= chain.size
+  claim every index, after in result.after_passes {
+    before = errand_after(errand, result.after_passes, index)
+    not before.is_home() and is_first_chance(timetable, before, chain[index], after)
   }
 
-  // It only stops early at home, or at a boat that could never take you.
-  claim if result.size < chain.size {
-    end = errand_after(errand, result, result.size)
-    end.is_home() or every turn: Turn { not can_take(timetable, end, chain[result.size], turn) }
+  // It only ends early at home, or at a boat that could never take you.
+  claim if result.after_passes.size < chain.size {
+    count = result.after_passes.size
+    end = errand_after(errand, result.after_passes, count)
+    end.is_home() or every turn: Turn { not can_take(timetable, end, chain[count], turn) }
   }
 
-  var stops = List<Errand>()
+  var after_passes = List<Errand>()
   for receiver in chain {
-    here = stops.last() else errand
+    here = after_passes.last() else errand
     if here.is_home() { break }
-    stops.push(at_first_chance(timetable, here, receiver) else break)
+    next = at_first_chance(timetable, here, receiver) catch refusal {
+      return Ride { after_passes, refusal }
+    }
+
+    after_passes.push(next)
   }
 
-  stops
+  Ride { after_passes }
 }

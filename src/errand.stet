@@ -23,7 +23,12 @@ pub proof fn price_follows_favors(errand: Errand) {
   claim errand.loaf.price() == worth_after(errand.favors)
 }
 
-pub type Refusal = not_alongside | no_favor_left
+// Why you can't be passed to a trader, or wait for one.
+pub type Refusal =
+  | already_aboard(Trader)
+  | no_favor_left(Trader)
+  | not_alongside(Trader)
+  | not_coming(Trader, carrier: Trader)
 
 pub fn Errand.new() -> Errand {
   claim result.turn == 0 and result.favors.is_empty() and result.loaf.marks.is_empty()
@@ -55,10 +60,18 @@ pub fn Errand.wait_until(edit self, turn: Turn) {
   @turn = turn
 }
 
+// Returns the first turn, from this one on, when the trader is alongside.
+pub fn Errand.next_meeting(self, timetable: Timetable, trader: Trader) -> Turn {
+  carrier = @carrier()
+  if trader == carrier { fail Refusal.already_aboard(trader) }
+  timetable.next_meeting(carrier, trader, @turn) else fail Refusal.not_coming(trader, carrier)
+}
+
 // Returns why a pass wouldn't work on this turn, or none if it would.
 pub fn Errand.refusal(self, timetable: Timetable, receiver: Trader) -> Refusal? {
-  if not @has_favor(receiver) { return :no_favor_left }
-  if not timetable.are_side_by_side(@carrier(), receiver, @turn) { return :not_alongside }
+  if receiver == @carrier() { return :already_aboard(receiver) }
+  if not @has_favor(receiver) { return :no_favor_left(receiver) }
+  if not timetable.are_side_by_side(@carrier(), receiver, @turn) { return :not_alongside(receiver) }
   none
 }
 

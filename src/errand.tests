@@ -7,9 +7,12 @@ test "a pass moves you to the boat alongside, and takes a turn" {
   expect errand.carrier() == :nets and errand.turn == 1
 }
 
-test "a boat that's further off, or only touches a corner, is out of reach" {
+test "a boat that's further off, only touches a corner or is your own can't take you" {
   var errand = Errand.new()
-  expect errand.pass(moorings(["S.K", ".P."]), each(:nets, :peppers, :seller)) fails :not_alongside
+  timetable = moorings(["S.K", ".P."])
+  expect errand.pass(timetable, :nets) fails :not_alongside(:nets)
+  expect errand.pass(timetable, :peppers) fails :not_alongside(:peppers)
+  expect errand.pass(timetable, :seller) fails :already_aboard(:seller)
   expect errand == Errand.new()
 }
 
@@ -20,7 +23,7 @@ test "a moving boat is in reach only on the turn when it's alongside" {
   route.round[3] = Square { x: 1, y: 0 }
 
   errand.wait_until(each(2, 4, 26))
-  expect errand.pass(timetable, :nets) fails :not_alongside
+  expect errand.pass(timetable, :nets) fails :not_alongside(:nets)
   errand.wait_until(27)
   errand.pass(timetable, :nets)
 }
@@ -30,7 +33,7 @@ test "a boat that helped on the way out won't help on the way home" {
   var errand = Errand.new()
   errand.pass(timetable, :nets)
   errand.pass(timetable, :customer)
-  expect errand.pass(timetable, :nets) fails :no_favor_left
+  expect errand.pass(timetable, :nets) fails :no_favor_left(:nets)
 }
 
 test "cargo marks the loaf on the way out, and leaves the change alone" {

@@ -135,20 +135,12 @@ fn Game.route(self, trader: Trader) -> List<Text> {
 }
 
 fn Game.trace_chain(self, chain: [Trader]) -> List<Text> {
-  stops = chains.follow_chain(@puzzle.timetable, @errand, chain)
-  lines = stops.map(stop => reports.stop(stop))
-  end = stops.last() else @errand
-  if end.is_home() { return lines + [reports.homecoming(end, @puzzle.dusk)] }
-
-  missed = chain.get(stops.size) else return lines
+  ride = chains.follow_chain(@puzzle.timetable, @errand, chain)
+  var lines = ride.after_passes.map(after => reports.traced_pass(after))
+  end = ride.after_passes.last() else @errand
+  if end.is_home() { lines.push(reports.homecoming(end, @puzzle.dusk)) }
+  if ride.refusal is some(refusal) { lines.append(paragraph(refusals.not_possible(refusal))) }
   lines
-    + if missed == end.carrier() {
-      paragraph(refusals.already_aboard(missed))
-    } else if not end.has_favor(missed) {
-      paragraph(refusals.favor_spent(missed))
-    } else {
-      paragraph(refusals.not_coming(missed, end.carrier()))
-    }
 }
 
 // Returns the next meeting, from `start` on, with each boat that could take you.
@@ -218,11 +210,7 @@ fn Game.pass_to(edit self, receiver: Trader) -> List<Text> {
 
   before = @errand
   @errand.pass(@puzzle.timetable, receiver) catch refusal {
-    if receiver == before.carrier() { return paragraph(refusals.already_aboard(receiver)) }
-    return match refusal {
-      :no_favor_left => paragraph(refusals.favor_spent(receiver))
-      :not_alongside => paragraph(refusals.not_alongside(receiver))
-    }
+    return paragraph(refusals.not_possible(refusal))
   }
 
   @before_passes.push(before)
@@ -269,10 +257,9 @@ fn Game.wait_for(edit self, trader: Trader) -> List<Text> {
 
   claim identical(self, old self) or @is_alongside(trader, @errand.turn)
 
-  carrier = @errand.carrier()
-  if trader == carrier { return paragraph(refusals.already_aboard(trader)) }
-  turn = @puzzle.timetable.next_meeting(carrier, trader, @errand.turn)
-    else return paragraph(refusals.not_coming(trader, carrier))
+  turn = @errand.next_meeting(@puzzle.timetable, trader) catch refusal {
+    return paragraph(refusals.not_possible(refusal))
+  }
 
   if turn == @errand.turn { return paragraph(refusals.no_need_to_wait(trader)) }
   @wait_until(turn)

@@ -9,13 +9,13 @@ pub fn ride_matches_trace(take game: Game, trader: Trader) -> Bool {
 
   if game.errand.is_home() { return true }
   before = game.errand
-  stops = chains.follow_chain(game.puzzle.timetable, before, [trader])
+  ride = chains.follow_chain(game.puzzle.timetable, before, [trader])
   _ = game.wait_for(trader)
   _ = game.pass(trader)
   ridden = game.errand
-  stop = stops.first() else return ridden.favors == before.favors
+  traced = ride.after_passes.first() else return ridden.favors == before.favors
   proof price_follows_favors(ridden)
-  ridden.favors == stop.favors
-    and ridden.turn == stop.turn
-    and ridden.loaf.price() == stop.loaf.price()
+  ridden.favors == traced.favors
+    and ridden.turn == traced.turn
+    and ridden.loaf.price() == traced.loaf.price()
 }

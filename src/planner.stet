@@ -94,7 +94,7 @@ fn extend(timetable: Timetable, plan: Plan, destination: Trader, edit ways: List
       }
     }
 
-    end = at_first_chance(timetable, here, receiver) else continue
+    end = at_first_chance(timetable, here, receiver) catch _ { continue }
     next = Plan { handoffs: plan.handoffs + [Handoff { turn: end.turn - 1, receiver }], end }
     extend(timetable, next, destination, edit ways)
     prove every way: List<Handoff> {
@@ -165,7 +165,7 @@ fn way_by(timetable: Timetable, errand: Errand, trader: Trader, dusk: Turn) -> L
       if arrives_by(timetable, errand, way, trader, dusk) { Int(way[0].receiver) >= index }
     }
 
-    next = at_first_chance(timetable, errand, receiver) else continue
+    next = at_first_chance(timetable, errand, receiver) catch _ { continue }
     prove every way: List<Handoff> {
       if arrives_by(timetable, errand, way, trader, dusk) and way[0].receiver == receiver {
         arrives_by(timetable, next, way[1..], trader, dusk)

@@ -1,5 +1,6 @@
 // What the game says when it turns a line down.
 import ./commands { Mistake }
+import ./errand { Refusal }
 import ./traders { Trader }
 
 pub table not_understood(mistake: Mistake) -> Str {
@@ -10,18 +11,15 @@ pub table not_understood(mistake: Mistake) -> Str {
   :bad_chain    => "Give the boats' letters in order, as in `trace B K P`."
 }
 
-pub fn already_aboard(trader: Trader) -> Text { "You are with {trader.called} already." }
-
-pub fn favor_spent(trader: Trader) -> Text {
-  "{trader.called} has done you one favor already, and has work to do."
-}
-
-pub fn not_alongside(trader: Trader) -> Text {
-  "{trader.called} isn't alongside, and nobody here throws food or money."
-}
-
-pub fn not_coming(trader: Trader, carrier: Trader) -> Text {
-  "{trader.called} won't be coming alongside {carrier.called}. You'd go stale."
+pub fn not_possible(refusal: Refusal) -> Text {
+  match refusal {
+    :already_aboard(trader) => "You are with {trader.called} already."
+    :no_favor_left(trader) => "{trader.called} has done you one favor already, and has work to do."
+    :not_alongside(trader) =>
+      "{trader.called} isn't alongside, and nobody here throws food or money."
+    :not_coming(trader, carrier) =>
+      "{trader.called} won't be coming alongside {carrier.called}. You'd go stale."
+  }
 }
 
 pub fn no_need_to_wait(trader: Trader) -> Text { "{trader.called} is alongside now." }

@@ -45,7 +45,7 @@ pub fn clue(plan: Plan, now: Turn) -> Text {
 }
 
 // Gives a trace's line for the pass that led to this errand.
-pub fn stop(errand: Errand) -> Text {
+pub fn traced_pass(errand: Errand) -> Text {
   "  {label(errand.carrier())} has you on turn {errand.turn}, at {naira(errand.loaf.price())}"
 }
 
