@@ -2,22 +2,22 @@
 import ./traders { Trader }
 
 // Every verb but `start` can be shortened to its first letter, so no two begin with the same one.
-pub table Verb | takes_boat: Bool {
-  pass         | true
-  wait         | true
-  next         | false
-  boats        | false
-  route        | true
-  trace        | true
-  map          | false
-  undo         | false
-  start        | false
-  clue         | false
-  help         | false
-  quit         | false
-}
+pub type Verb = pass | wait | next | boats | route | trace | map | undo | start | clue | help | quit
 
-pub data Command { verb: Verb, boat: Trader? = none, chain: List<Trader> = [] }
+// A verb, with whatever may follow it.
+pub type Command =
+  | pass(Trader?)
+  | wait(Trader?)
+  | next
+  | boats
+  | route(Trader?)
+  | trace(List<Trader>)
+  | map
+  | undo
+  | start
+  | clue
+  | help
+  | quit
 
 pub type Mistake = unknown_verb | unknown_boat | extra_words | stray_s | bad_chain
 
@@ -43,26 +43,35 @@ pub spec fn says_undo(line: Str) -> Bool { begins_with(line, "undo") or begins_w
 pub spec fn says_trace(line: Str) -> Bool { begins_with(line, "trace") or begins_with(line, "t") }
 
 pub fn parse(line: Str) -> Command {
-  claim if succeeds { (result.verb == :start) == says_start(line) }
-  claim if succeeds { (result.verb == :undo) == says_undo(line) }
-  claim if succeeds { (result.verb == :trace) == says_trace(line) }
+  claim if succeeds { (result is :start) == says_start(line) }
+  claim if succeeds { (result is :undo) == says_undo(line) }
+  claim if succeeds { (result is :trace(_)) == says_trace(line) }
 
   plain = line.lower_ascii().replace("’", "'").replace(",", " ")
   words = plain.words().list()
   first = words.first() else {
     if line.has(',') { fail Mistake.unknown_verb }
-    return Command { verb: :wait }
+    return :wait(none)
   }
 
   if first == "s" { fail Mistake.stray_s }
   verb = find_verb(first) else fail Mistake.unknown_verb
-  if verb == :trace { return Command { verb, chain: parse_chain(words[1..]) } }
-  rest = if verb == :pass { skip_player(words[1..]) } else { words[1..] }
-  if rest.is_empty() { return Command { verb } }
-  if not verb.takes_boat { fail Mistake.extra_words }
-
-  boat = find_boat(rest) else fail Mistake.unknown_boat
-  Command { verb, boat }
+  rest = words[1..]
+  match verb {
+    :pass => :pass(parse_boat(skip_player(rest)))
+    :wait => :wait(parse_boat(rest))
+    :route => :route(parse_boat(rest))
+    :trace => :trace(parse_chain(rest))
+    _ if not rest.is_empty() => fail Mistake.extra_words
+    :next => :next
+    :boats => :boats
+    :map => :map
+    :undo => :undo
+    :start => :start
+    :clue => :clue
+    :help => :help
+    :quit => :quit
+  }
 }
 
 fn find_verb(word: Str) -> Verb? {
@@ -72,6 +81,12 @@ fn find_verb(word: Str) -> Verb? {
     "restart" => :start
     else => Verb.all.first_where(verb => verb.name == word or verb.name[..1] == word)
   }
+}
+
+// Returns none if there are no words.
+fn parse_boat(words: [Str]) -> Trader? {
+  if words.is_empty() { return none }
+  find_boat(words) else fail Mistake.unknown_boat
 }
 
 fn parse_chain(words: [Str]) -> List<Trader> {

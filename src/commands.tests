@@ -1,18 +1,33 @@
 import ./reports
 
+type Reading = understood(Command) | refused(Mistake)
+
+// Returns the command or the mistake that a line is read as, which is all that the game sees of it.
+fn reading(line: Str) -> Reading {
+  command = parse(line) catch mistake { return :refused(mistake) }
+  :understood(command)
+}
+
+fn boat_in(line: Str) -> Trader? {
+  match parse(line) {
+    :pass(boat) | :wait(boat) | :route(boat) => boat
+    else => none
+  }
+}
+
 test "an empty line waits a turn" {
-  expect parse(each("", "  ", "w", "wait", " WAIT ")) == Command { verb: :wait }
+  expect parse(each("", "  ", "w", "wait", " WAIT ")) == :wait(none)
 }
 
 test "a boat answers to its letter, its trader and its cargo" {
   line = each("p f", "PASS F", "pass folake", "pass to the smoked fish", "p\tfish ")
-  expect parse(line) == Command { verb: :pass, boat: :fish }
+  expect parse(line) == :pass(:fish)
 }
 
 test "every boat can be named" {
   trader = each(Trader.all)
   name = each("{trader.letter}", "{trader.called}", "{trader.trade}")
-  expect parse("wait for {name}") == Command { verb: :wait, boat: trader }
+  expect parse("wait for {name}") == :wait(trader)
 }
 
 test "any boat can be called a boat or a canoe" {
@@ -20,14 +35,14 @@ test "any boat can be called a boat or a canoe" {
   name = each("{trader.letter}", "{trader.called}", "{trader.trade}")
   vessel = each("boat", "canoe")
   line = each("pass to {vessel} {name}", "pass to the {trader.trade} {vessel}")
-  expect parse(line) == Command { verb: :pass, boat: trader }
+  expect parse(line) == :pass(trader)
 }
 
 test "a name is understood as the game prints it, or with no punctuation" {
   trader = each(Trader.all)
   printed = each(reports.label(trader), "{trader.called}'s canoe", "{trader.called}.")
   name = each(printed, printed.replace(".", "").replace("(", "").replace(")", ""))
-  expect parse("pass to {name}") == Command { verb: :pass, boat: trader }
+  expect parse("pass to {name}") == :pass(trader)
 }
 
 test "whatever shows that a letter is a name works for every letter" {
@@ -37,7 +52,7 @@ test "whatever shows that a letter is a name works for every letter" {
   for trader in Trader.all {
     for letter in [trader.letter, trader.letter.lower_ascii()] {
       for cargo in ["", trader.trade] {
-        expect parse("{verb} {name.replace("#", "{letter}")} {cargo} {vessel}").boat == trader
+        expect boat_in("{verb} {name.replace("#", "{letter}")} {cargo} {vessel}") == trader
       }
     }
   }
@@ -46,7 +61,7 @@ test "whatever shows that a letter is a name works for every letter" {
 test "before any cargo's boat, a bare a is the ordinary word" {
   trader = each(Trader.all)
   cargo = each("{trader.trade}", "({trader.trade})", "{trader.trade}'s")
-  expect parse("pass to {each("a", "A")} {cargo} {each("boat", "canoe.")}").boat == trader
+  expect boat_in("pass to {each("a", "A")} {cargo} {each("boat", "canoe.")}") == trader
 }
 
 test "one word for a cargo will do after a" {
@@ -98,7 +113,7 @@ fn ways_to_name(trader: Trader) -> List<Text> {
 test "any way to name one boat, beside any way to name another, is refused" {
   one = each(Trader.all)
   for first in ways_to_name(one) {
-    expect parse("pass to {first}").boat == one
+    expect boat_in("pass to {first}") == one
     for other in Trader.all.filter(trader => trader != one) {
       for second in ways_to_name(other) {
         expect parse("pass to {first}, {second}") fails :unknown_boat
@@ -112,22 +127,16 @@ test "words that fit every boat don't pick one" {
   expect parse("{verb} {each("", "a", "the")} {each("boat", "canoe")}") fails :unknown_boat
 }
 
-// Returns the command or the mistake that a line is read as, which is all that the game sees of it.
-fn reading(line: Str) -> Text {
-  command = parse(line) catch mistake { return mistake.name }
-  "{command.verb} {command.boat?.name else ""} {command.chain}"
-}
-
 fn each_name_for_the_player() -> Text {
   "{each("", "the ", "THE. ")}{each("bread", "loaf", "change", "me", "Bread.", "ME...")}"
 }
 
 test "saying what's passed doesn't change who gets it" {
   start = "{each("pass", "P")} {each_name_for_the_player()}"
-  expect parse(start) == Command { verb: :pass }
+  expect parse(start) == :pass(none)
   for trader in Trader.all {
     for name in ["{trader.letter}", "to the {trader.trade}", reports.label(trader)] {
-      expect parse("{start} {name}") == Command { verb: :pass, boat: trader }
+      expect parse("{start} {name}") == :pass(trader)
     }
   }
 }
@@ -173,25 +182,25 @@ test "punctuation around a name doesn't matter, in any order" (marks: List<Mark>
       var name = copy plain
       for mark in marks.first_items(5) {
         name = "{mark.before}{name}{mark.after}"
-        expect parse("pass to {name}").boat == trader
-        expect parse("wait {name} boat").boat == trader
+        expect boat_in("pass to {name}") == trader
+        expect boat_in("wait {name} boat") == trader
       }
     }
   }
 }
 
 test "saying twice what's passed doesn't name the seller" {
-  expect parse(each("pass me the bread", "pass the loaf bread")) == Command { verb: :pass }
+  expect parse(each("pass me the bread", "pass the loaf bread")) == :pass(none)
 }
 
 test "anywhere else, bread is the seller's cargo, and the player's other names mean nothing" {
   start = each("pass to", "pass me to the", "pass S", "wait", "wait for the", "route", "r the")
-  expect parse("{start} bread").boat == :seller
+  expect boat_in("{start} bread") == :seller
   expect parse("{start} {each("loaf", "change", "me")}") fails :unknown_boat
 }
 
 test "bread in parentheses or with a possessive is still the seller" {
-  expect parse(each("pass (bread)", "pass the bread's canoe", "pass bread’s")).boat == :seller
+  expect boat_in(each("pass (bread)", "pass the bread's canoe", "pass bread’s")) == :seller
 }
 
 test "a line that could mean several things, or nothing, is refused" {
@@ -203,19 +212,26 @@ test "a line that could mean several things, or nothing, is refused" {
 test "every verb can be given in full, and all but start by their first letter" {
   verb = each(Verb.all)
   rest = if verb == :trace { " b" } else { "" }
-  command = if verb == :trace { Command { verb, chain: [:beans] } } else { Command { verb } }
-  expect parse("{verb.name}{rest}") == command
+  command = parse("{verb.name}{rest}")
+  match verb {
+    :pass => expect command == :pass(none)
+    :wait => expect command == :wait(none)
+    :route => expect command == :route(none)
+    :trace => expect command == :trace([:beans])
+    else => expect "{command}" == verb.name
+  }
+
   if verb != :start { expect parse("{verb.name[..1]}{rest}") == command }
 }
 
 test "a chain is letters in either case, with spaces or commas between" {
   line = each("trace B K P", "t b,k,p", "TRACE B, k ,P", "T\tb,,k , p,")
-  expect parse(line) == Command { verb: :trace, chain: [:beans, :nets, :peppers] }
+  expect parse(line) == :trace([:beans, :nets, :peppers])
 }
 
 test "every boat's letter can be in a chain, even twice" {
   trader = each(Trader.all)
-  expect parse("t {trader.letter} {trader.letter}").chain == [trader, trader]
+  expect parse("t {trader.letter} {trader.letter}") == :trace([trader, trader])
 }
 
 test "a chain with no letters, or with any other word, is refused" {
@@ -229,7 +245,7 @@ test "a line that begins with the word s is refused, whatever follows" (rest: Te
 }
 
 test "hint, restart and a question mark are other words for commands" {
-  expect parse("hint") == Command { verb: :clue }
-  expect parse("restart") == Command { verb: :start }
-  expect parse("?") == Command { verb: :help }
+  expect parse("hint") == :clue
+  expect parse("restart") == :start
+  expect parse("?") == :help
 }

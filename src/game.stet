@@ -69,17 +69,14 @@ pub fn Game.respond(edit self, line: Str) -> List<Text> {
     return paragraph(refusals.not_understood(mistake))
   }
 
-  match command.verb {
-    :pass => @pass(command.boat)
-    :wait => if command.boat is some(boat) {
-      @wait_for(boat)
-    } else {
-      @wait_until(@errand.turn + 1)
-    }
+  match command {
+    :pass(boat) => @pass(boat)
+    :wait(some(boat)) => @wait_for(boat)
+    :wait(none) => @wait_until(@errand.turn + 1)
     :next => @wait_for_anybody()
     :boats => reports.boats(@puzzle.timetable, @errand)
-    :route => @route(command.boat else @errand.carrier())
-    :trace => @trace_chain(command.chain)
+    :route(boat) => @route(boat else @errand.carrier())
+    :trace(chain) => @trace_chain(chain)
     :map => @scene(help.map_key())
     :undo => @go_back_to(@before_passes.last() else Errand.new())
     :start => @go_back_to(Errand.new())

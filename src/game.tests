@@ -203,7 +203,8 @@ test "whatever is typed, the lines fit the screen, and the errand can still be w
     line = match rng.below(4) {
       0 => "next"
       1 => "pass"
-      else => if verb.takes_boat { "{verb.name} {boat.letter}" } else { "{verb.name}" }
+      _ if verb is :pass | :wait | :route | :trace => "{verb.name} {boat.letter}"
+      else => "{verb.name}"
     }
 
     expect game.respond(line).all(printed => printed.char_count() <= 80)
