@@ -1,4 +1,5 @@
 // Reads what the player types.
+import ./naming { find_boat }
 import ./traders { Trader }
 
 // Every verb but `start` can be shortened to its first letter, so no two begin with the same one.
@@ -20,11 +21,6 @@ pub type Command =
   | quit
 
 pub type Mistake = unknown_verb | unknown_boat | extra_words | stray_s | bad_chain
-
-const filler_words: List<Text> = ["to", "for", "the"]
-
-// These go for every boat, so they pick none, even though some trades have them in their names.
-const boat_words: List<Text> = ["boat", "canoe"]
 
 // Straight after `pass`, these say what's being passed, and not who gets it.
 const player_words: List<Text> = ["bread", "loaf", "change", "me"]
@@ -100,6 +96,7 @@ fn find_letter(word: Str) -> Trader? {
 }
 
 // Skips every leading name for the player, so that "pass me the bread" doesn't name the seller.
+// Only periods are ignored here, since "(bread)" and "the bread's canoe" do name her.
 fn skip_player(words: [Str]) -> [Str] {
   var rest = words
   loop {
@@ -109,56 +106,4 @@ fn skip_player(words: [Str]) -> [Str] {
       else => return rest
     }
   }
-}
-
-fn find_boat(typed: [Str]) -> Trader? {
-  names = names_in(typed)
-  var matches = Trader.all.filter(trader => names.all(name => answers_to(trader, name)))
-
-  // Two traders do repairs, so "boat repairs" has to count as a whole.
-  if typed.map(word => unpunctuated(word)).join(" ").contains(Trader.customer.trade) {
-    matches.retain(trader => trader == :customer)
-  }
-
-  [only] = matches else return none
-  only
-}
-
-// Returns the words that say which boat is meant.
-fn names_in(typed: [Str]) -> List<Text> {
-  var names = List<Text>()
-  for index in 0..typed.size {
-    word = unpunctuated(typed[index])
-    if not (is_article(typed, index) or filler_words.has(word) or boat_words.has(word)) {
-      names.push(word)
-    }
-  }
-
-  names
-}
-
-// "A's boat" and "the A boat" are Nurse Amina's, but "a boat" and "a fish boat" don't name her.
-fn is_article(typed: [Str], index: Int) -> Bool {
-  if typed[index] != "a" { return false }
-  if index > 0 and unpunctuated(typed[index - 1]) == "the" { return false }
-  noun = typed[index + 1..].first_where(word => not is_cargo(unpunctuated(word))) else return false
-  boat_words.has(unpunctuated(noun))
-}
-
-fn is_cargo(word: Str) -> Bool {
-  if boat_words.has(word) or word == "seller" or word == "customer" { return false }
-  Trader.all.any(trader => trader.name == word or trader.trade.words().has(word))
-}
-
-fn answers_to(trader: Trader, word: Str) -> Bool {
-  names = "{trader.letter} {trader.name} {trader.called} {trader.trade}".lower_ascii()
-  names.words().any(name => unpunctuated(name) == word)
-}
-
-const punctuation = ascii_set(".()")
-
-fn unpunctuated(word: Str) -> Text {
-  var name = word.trim_chars(punctuation)
-  while name.strip_suffix("'s") is some(owner) { name = owner.trim_chars(punctuation) }
-  name
 }

@@ -1,20 +1,21 @@
 // The cast. Everybody is on every map, and the seed decides where they work.
 
-pub table Trader | letter: Char | called: Str     | trade: Str {
-  seller         | 'S'          | "Mama Senami"   | "bread"
-  clinic         | 'A'          | "Nurse Amina"   | "clinic canoe"
-  beans          | 'B'          | "Iya Bisi"      | "hot beans"
-  phones         | 'C'          | "Chidi"         | "phone repairs"
-  timber         | 'D'          | "Dossou"        | "timber"
-  fish           | 'F'          | "Folake"        | "smoked fish"
-  cloth          | 'G'          | "Gbemi"         | "tailoring"
-  nets           | 'K'          | "Kossi"         | "nets"
-  provisions     | 'N'          | "Ngozi"         | "provisions"
-  peppers        | 'P'          | "Peace"         | "peppers"
-  corn           | 'R'          | "Risi"          | "roast corn"
-  school         | 'T'          | "Teacher Tunde" | "school canoe"
-  water          | 'W'          | "Wale"          | "drinking water"
-  customer       | 'Z'          | "Mr. Zosu"      | "boat repairs"
+// A player can type a row's own name too. Most of those are a cargo, as in "a cloth boat".
+pub table Trader | letter: Char | called: Str     | trade: Str       | name_is_cargo: Bool {
+  seller         | 'S'          | "Mama Senami"   | "bread"          | false
+  clinic         | 'A'          | "Nurse Amina"   | "clinic canoe"   | true
+  beans          | 'B'          | "Iya Bisi"      | "hot beans"      | true
+  phones         | 'C'          | "Chidi"         | "phone repairs"  | true
+  timber         | 'D'          | "Dossou"        | "timber"         | true
+  fish           | 'F'          | "Folake"        | "smoked fish"    | true
+  cloth          | 'G'          | "Gbemi"         | "tailoring"      | true
+  nets           | 'K'          | "Kossi"         | "nets"           | true
+  provisions     | 'N'          | "Ngozi"         | "provisions"     | true
+  peppers        | 'P'          | "Peace"         | "peppers"        | true
+  corn           | 'R'          | "Risi"          | "roast corn"     | true
+  school         | 'T'          | "Teacher Tunde" | "school canoe"   | true
+  water          | 'W'          | "Wale"          | "drinking water" | true
+  customer       | 'Z'          | "Mr. Zosu"      | "boat repairs"   | false
 }
 
 pub const trader_count = Trader.all.size
