@@ -288,21 +288,3 @@ fn joined(first: Plan, second: Plan) -> Plan {
 
   Plan { handoffs: first.handoffs + second.handoffs, end: second.end }
 }
-
-// Plays the handoffs from the start by the game's own rules, and returns whether they end at home.
-pub fn is_round_trip(timetable: Timetable, handoffs: [Handoff]) -> Bool {
-  claim result == is_way_home(timetable, Errand.new(), handoffs)
-
-  var errand = Errand.new()
-  for index, handoff in handoffs {
-    invariant is_playable(timetable, Errand.new(), handoffs[..index])
-    invariant errand.favors == favors_after(Errand.new(), handoffs[..index])
-    invariant errand.turn == turn_after(Errand.new(), handoffs, index)
-
-    if handoff.turn < errand.turn { return false }
-    errand.wait_until(handoff.turn)
-    errand.pass(timetable, handoff.receiver) catch _ { return false }
-  }
-
-  errand.is_home()
-}

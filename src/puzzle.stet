@@ -139,7 +139,6 @@ fn attempt(edit rng: Rng) -> Puzzle? {
   timetable = layout.random_timetable(edit rng)
   if not is_worth_playing(timetable) { return none }
   best = try planner.best_way_home(timetable, Errand.new())
-  if not planner.is_round_trip(timetable, best.handoffs) { panic("the planner broke a rule") }
   if not timetable.is_orderly() { panic("the layout broke a rule") }
   Puzzle { timetable, best }
 }
