@@ -25,37 +25,43 @@ const earliest_random_dusk = 110
 
 // Returns the puzzle that the options ask for, with its seed.
 fn choose_puzzle(options: Options) -> (Int, Puzzle) {
-  // Luck never decides whether a game starts. With no seed, there's one plain limit.
+  // Luck never decides whether a game starts. With no seed, there's one plain limit. The 110 is
+  // written out on purpose, so that a slip in `earliest_random_dusk` can't change the claim too.
   claim if options.seed is none { fails == (options.dusk_at is some(turn) and turn < 110) }
   claim if options.seed is not none { Random.below never called }
 
   // Going by that limit takes no search.
   claim if options.seed is none and fails { puzzle.deal never called }
 
-  if options.seed is none and options.dusk_at is some(turn) { return random_race(turn) }
-
-  seed = options.seed else Random.below(random_seeds)
-  dealt = puzzle.deal(seed)
-  dusk = options.dusk_at else return (seed, if options.dusk { dealt.with_dusk() } else { dealt })
-  race = dealt.with_dusk_at(dusk) else fail cli.invalid(
-    "bread",
-    "--dusk-at {dusk} is too early: on seed {seed}, no trip gets home before turn {dealt.soonest_home()}",
-  )
-
-  (seed, race)
-}
-
-// Draws a seed, and counts on from it until a map can be finished by this dusk. Unlike drawing
-// again and again, that's sure to reach one.
-fn random_race(dusk: ChosenDusk) -> (Int, Puzzle) {
-  if dusk < earliest_random_dusk {
-    fail cli.invalid(
-      "bread",
-      "--dusk-at {dusk} is too early: the earliest without a seed is {earliest_random_dusk}",
-    )
+  if options.seed is none and options.dusk_at is some(turn) and turn < earliest_random_dusk {
+    fail too_early(turn, "the earliest without a seed is {earliest_random_dusk}")
   }
 
-  first = Random.below(random_seeds)
+  seed = options.seed else Random.below(random_seeds)
+  match options.dusk_at {
+    none if options.dusk => (seed, puzzle.deal(seed).with_dusk())
+    none => (seed, puzzle.deal(seed))
+    some(dusk) if options.seed is none => first_race_from(seed, dusk)
+    some(dusk) => (seed, race_on(seed, dusk))
+  }
+}
+
+fn too_early(dusk: ChosenDusk, reason: LogLine) -> cli.Error {
+  cli.invalid("bread", "--dusk-at {dusk} is too early: {reason}")
+}
+
+// Fails if this seed's map can't be finished by dusk.
+fn race_on(seed: Int, dusk: ChosenDusk) -> Puzzle {
+  dealt = puzzle.deal(seed)
+  dealt.with_dusk_at(dusk) else fail too_early(
+    dusk,
+    "on seed {seed}, no trip gets home before turn {dealt.soonest_home()}",
+  )
+}
+
+// Counts on from a seed until a map can be finished by this dusk. Unlike drawing again and again,
+// that's sure to reach one.
+fn first_race_from(first: Int, dusk: ChosenDusk) -> (Int, Puzzle) {
   for step in 0..random_seeds {
     seed = (first + step) % random_seeds
     if puzzle.deal(seed).with_dusk_at(dusk) is some(race) { return (seed, race) }

@@ -82,6 +82,9 @@ const turns_to_spare = 12
 // Returns the same map as a race against dusk.
 pub fn Puzzle.with_dusk(self) -> Puzzle {
   claim identical(result.timetable, @timetable)
+
+  // The 12 is written out on purpose, so that a slip in `turns_to_spare` can't change the claim
+  // too.
   claim result.dusk is some(dusk) and is_soonest_home(@timetable, dusk - 12)
 
   // Choosing that turn yourself gives exactly the same race.
