@@ -166,22 +166,22 @@ test "commas with no word at all don't wait a turn" {
   expect parse(each(",", ", ,", " ,,\t")) fails :unknown_verb
 }
 
-table Mark    | before: Str | after: Str {
-  period      | ""          | "."
-  periods     | "."         | "."
-  opening     | "("         | ""
-  closing     | ""          | ")"
-  parentheses | "("         | ")"
-  straight    | ""          | "'s"
-  curly       | ""          | "’S"
+table Punctuation | before: Str | after: Str {
+  period          | ""          | "."
+  periods         | "."         | "."
+  opening         | "("         | ""
+  closing         | ""          | ")"
+  parentheses     | "("         | ")"
+  straight        | ""          | "'s"
+  curly           | ""          | "’S"
 }
 
-test "punctuation around a name doesn't matter, in any order" (marks: List<Mark>) {
+test "punctuation around a name doesn't matter, in any order" (layers: List<Punctuation>) {
   for trader in Trader.all {
     for plain in ["{trader.letter}", "{trader.called}", "{trader.trade}"] {
       var name = copy plain
-      for mark in marks.first_items(5) {
-        name = "{mark.before}{name}{mark.after}"
+      for layer in layers.first_items(5) {
+        name = "{layer.before}{name}{layer.after}"
         expect boat_in("pass to {name}") == trader
         expect boat_in("wait {name} boat") == trader
       }

@@ -126,7 +126,7 @@ fn Game.warning(self) -> Text? {
 fn Game.route(self, trader: Trader) -> List<Text> {
   timetable = @puzzle.timetable
   var lines: List<Text> = [""]
-  lines.append(map.draw(timetable, @errand, @palette, traced: trader))
+  lines.append(map.draw(timetable, @errand, @palette, route_of: trader))
   lines.append(paragraph(reports.itinerary(timetable, trader, @errand.turn)))
   lines + reports.encounters(timetable, @errand, trader)
 }

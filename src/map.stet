@@ -47,12 +47,12 @@ fn boat_block(timetable: Timetable, errand: Errand, trader: Trader) -> Block {
   }
 }
 
-// If there's a `traced` trader, this also marks where that boat is going to go.
+// With `route_of`, this also marks where that trader's boat is going to go.
 pub fn draw(
   timetable: Timetable,
   errand: Errand,
   palette: Palette,
-  traced: Trader? = none,
+  route_of: Trader? = none,
 ) -> List<Text> {
   scenery = Scenery(timetable)
   var rows = List.filled_by(map_height, y => List.filled_by(map_width, x => {
@@ -60,7 +60,7 @@ pub fn draw(
     ground_block(scenery.at(square), square)
   }))
 
-  if traced is some(trader) {
+  if route_of is some(trader) {
     route = timetable.route(trader)
     for turn in errand.turn..route.settled_from(errand.turn) + round_turns {
       // A square shows the way that the boat leaves it, after a dot if it stops there first.

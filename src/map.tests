@@ -44,36 +44,36 @@ test "color adds only the eight standard colors, and ends with each line" {
   }
 }
 
-test "a traced route marks the squares that the boat will visit, and no others" {
+test "a drawn route marks the squares that the boat will visit, and no others" {
   timetable = puzzle.deal(1).timetable
   trader = each(Trader.all)
   var errand = Errand.new()
   errand.wait_until(each(0, 9, 30))
   plain = draw(timetable, errand, :plain)
-  traced = draw(timetable, errand, :plain, traced: trader)
+  with_route = draw(timetable, errand, :plain, route_of: trader)
   future = List.filled_by(3 * round_turns, index => timetable.position(trader, errand.turn + index))
   boats = Trader.all.map(boat => timetable.position(boat, errand.turn))
 
   for y in 0..map_height {
     for x in 0..map_width {
       square = Square { x: i16(x), y: i16(y) }
-      is_marked = traced[y][2 * x..2 * x + 2] != plain[y][2 * x..2 * x + 2]
+      is_marked = with_route[y][2 * x..2 * x + 2] != plain[y][2 * x..2 * x + 2]
       expect is_marked == (future.has(square) and not boats.has(square))
     }
   }
 }
 
-test "a traced square shows the way that the boat leaves it, and whether it stops there" {
+test "a route's square shows the way that the boat leaves it, and whether it stops there" {
   timetable = puzzle.deal(1).timetable
   trader = each(Trader.all)
-  traced = draw(timetable, Errand.new(), :plain, traced: trader)
+  with_route = draw(timetable, Errand.new(), :plain, route_of: trader)
   boats = Trader.all.map(boat => timetable.position(boat, 0))
   for turn in 1..2 * round_turns {
     here = timetable.position(trader, turn)
     next = timetable.position(trader, turn + 1)
     if next == here or boats.has(here) { continue }
     dot = if timetable.position(trader, turn - 1) == here { "." } else { " " }
-    expect traced[here.y][2 * here.x..2 * here.x + 2] == "{dot}{arrow_for(here, next)}"
+    expect with_route[here.y][2 * here.x..2 * here.x + 2] == "{dot}{arrow_for(here, next)}"
   }
 }
 

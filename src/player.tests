@@ -273,14 +273,14 @@ pub fn Player.check_route(edit self, line: Str, trader: Trader) {
   trail = printed_trail(reply, trader, @errand)
   expect trail == List.filled_by(trail.size, index => @timetable.position(trader, now + index))
 
-  // The map traces this boat, and no other.
+  // The map marks this boat's route, and no other.
   plain = @game.respond("map")
   for y in 0..15 {
     for x in 0..36 {
       square = Square { x: i16(x), y: i16(y) }
-      is_traced = reply[1 + y][2 * x..2 * x + 2] != plain[1 + y][2 * x..2 * x + 2]
+      is_marked = reply[1 + y][2 * x..2 * x + 2] != plain[1 + y][2 * x..2 * x + 2]
       has_boat = Trader.all.any(boat => @timetable.position(boat, now) == square)
-      expect is_traced == (trail.has(square) and not has_boat)
+      expect is_marked == (trail.has(square) and not has_boat)
     }
   }
 
