@@ -32,10 +32,8 @@ pub fn Loaf.is_protected_from(self, mark: Mark) -> Bool {
   @marks.has(:bagged) and mark is :smoked | :damp
 }
 
+// Errand's claim says which marks any order of rides leaves.
 pub fn Loaf.ride_with(edit self, trader: Trader) {
-  claim if trader == :school { @marks.has(:shorter) }
-  claim if trader == :fish and not (old @marks).has(:bagged) { @marks.has(:smoked) }
-
   mark = mark_from(trader) else return
   if @is_protected_from(mark) { return }
   if mark == :warm { @marks.retain(each => each != :damp) }
