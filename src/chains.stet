@@ -36,11 +36,7 @@ pub fn at_first_chance(timetable: Timetable, errand: Errand, receiver: Trader) -
     every turn: Turn { not can_take(timetable, errand, receiver, turn) }
   }
 
-  // Waiting only helps with a boat that isn't alongside.
-  if errand.refusal(timetable, receiver) is some(reason) and reason is not :not_alongside(_) {
-    fail reason
-  }
-
+  if errand.lasting_refusal(receiver) is some(reason) { fail reason }
   turn = errand.next_meeting(timetable, receiver)
   var after = errand
   after.wait_until(turn)

@@ -67,10 +67,16 @@ pub fn Errand.next_meeting(self, timetable: Timetable, trader: Trader) -> Turn {
   timetable.next_meeting(carrier, trader, @turn) else fail Refusal.not_coming(trader, carrier)
 }
 
-// Returns why a pass wouldn't work on this turn, or none if it would.
-pub fn Errand.refusal(self, timetable: Timetable, receiver: Trader) -> Refusal? {
+// Returns why a pass wouldn't work wherever the boats were, so that waiting can't help.
+pub fn Errand.lasting_refusal(self, receiver: Trader) -> Refusal? {
   if receiver == @carrier() { return :already_aboard(receiver) }
   if not @has_favor(receiver) { return :no_favor_left(receiver) }
+  none
+}
+
+// Returns why a pass wouldn't work on this turn, or none if it would.
+pub fn Errand.refusal(self, timetable: Timetable, receiver: Trader) -> Refusal? {
+  if @lasting_refusal(receiver) is some(reason) { return reason }
   if not timetable.are_side_by_side(@carrier(), receiver, @turn) { return :not_alongside(receiver) }
   none
 }

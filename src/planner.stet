@@ -95,7 +95,9 @@ fn extend(timetable: Timetable, plan: Plan, destination: Trader, edit ways: List
     }
 
     end = at_first_chance(timetable, here, receiver) catch _ { continue }
-    next = Plan { handoffs: plan.handoffs + [Handoff { turn: end.turn - 1, receiver }], end }
+    var handoffs = copy plan.handoffs
+    handoffs.push(Handoff { turn: end.turn - 1, receiver })
+    next = Plan { handoffs, end }
     extend(timetable, next, destination, edit ways)
     prove every way: List<Handoff> {
       if is_leg(timetable, here, way, destination) and way[0].receiver == receiver {
