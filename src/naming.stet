@@ -20,18 +20,22 @@ pub fn find_boat(typed: [Str]) -> Trader? {
   only
 }
 
+// The words of each trade that begins with a word for a boat. In "boat repairs", it's "boat" that
+// tells Mr. Zosu's trade from Chidi's.
+const boat_trades: List<List<Text>> = Trader.all
+  .map(trader => trader.trade.words().map(word => Text(word)))
+  .filter(trade => boat_words.has(trade[0]))
+
 fn is_name(words: [Str], index: Int) -> Bool {
-  // In "boat repairs", it's "boat" that tells Mr. Zosu's trade from Chidi's.
-  if boat_words.has(words[index]) { return begins_with_trade(words[index..]) }
+  if boat_words.has(words[index]) {
+    return boat_trades.any(trade => begins_with_trade(words[index..], trade))
+  }
+
   not filler_words.has(words[index])
 }
 
-fn begins_with_trade(words: [Str]) -> Bool {
-  Trader.all.any(trader => {
-    if not trader.trade.starts_with(words[0]) { return false }
-    trade = trader.trade.words().list()
-    words.first_items(trade.size) == trade
-  })
+fn begins_with_trade(words: [Str], trade: [Text]) -> Bool {
+  trade.size <= words.size and every index, word in trade { words[index] == word }
 }
 
 // Returns whether a bare "a" here is the ordinary word, as in "a boat" and "a fish boat". Anywhere
