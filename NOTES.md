@@ -22,55 +22,55 @@
     hands me to either.
 
 ## Other rules
-- The change is the small money that the customer pays for the loaf.
+These are the ones that neither SPEC.md nor README.md gives.
+
+### The errand
 - The seller and the customer have one favor each, like everybody else. A loaf that's handed back to
   the seller uses hers up, and the change then has no way home.
-- Cargo only affects bread, so the school takes no slice of the change.
-- A pass takes a turn, and the boats then move. Looking, mistakes and refused passes take none.
-- Boats that only touch at a corner aren't side by side.
 - Every round takes 24 turns. The seller spends the first 16 moving to hers, and never returns to
   where she started, so meetings on her way there don't come again.
-- Cargo marks a loaf once, on boarding. The length of a ride doesn't change the price.
-- A bag only helps if it comes first. The brazier dries a loaf that's already damp.
-- On every map, the quickest delivery strands the change, and the deliveries that don't strand it
-  come to at least three different prices.
 - I'm told that I'm stranded when my present destination is out of reach, or when the seller's favor
   is spent or would have to be on the way to the customer. Any other loaf that can't get home isn't
   told until delivery, unless it asks for a clue. Being stranded doesn't end the game.
-- With a seed, a `--dusk-at` before its quickest round trip gets home is a bad argument, and the
-  message gives that trip's turn. That very turn is allowed.
-- With no seed, `--dusk-at` draws a seed, and counts on from it to the first map that can be finished
-  by then. After 999,999 comes 0.
-- If `--dusk-at` is given twice, only its last value is read.
-- In a race, each scene ends with a warning when my present destination is in reach, but not by
-  dusk. If I'm stranded, I'm told only that. A loaf isn't warned while Mr. Zosu could have it by
-  dusk, even on that very turn, or only by spending the seller's favor on the way.
-- In a race, a clue follows the best way that's in time. If only late ways are left, it says so,
-  and follows the best of those. An ending in time is compared only with trips that are in time, and
-  a late one says how late it is instead.
-- `trace` stops at the first boat that couldn't take me, and says what `pass` would if I'd be in it
-  or its favor would be spent, or else what `wait` would. It ignores letters after I'm home, and
-  says nothing of what lies beyond its last boat.
-- `trace` takes bare letters only. With none, or with any other word, such as `BK` or `B.`, it only
-  says how to use it, even if that word comes after I'd be home.
-- Undo and clues cost nothing. `hint` and `restart` work for `clue` and `start`. With no pass to take
-  back, `undo` goes back to turn 0.
-- Beginning again takes the whole word, and asks nothing. A line whose first word is `s` or `S` only
-  prints "Type `start` in full to begin again, or `pass S` for Mama Senami."
-- Any boat may be called a boat or a canoe, but those words alone don't name one. Periods,
-  parentheses and "'s" around a name don't matter, in whichever order they come. With a space
-  between, as in `pass K .`, they're a word that names nobody.
-- A line of commas with no word at all is refused as an unknown command, and doesn't wait a turn.
-- `a.`, `(a)` and `a's` aren't bare, so they always name Nurse Amina. After a bare `a`, any word of
-  a cargo counts as that cargo, as in `a smoked boat`, but `seller` and `customer` don't.
-- "Boat repairs" always names Mr. Zosu, so `pass Chidi, boat repairs` names two boats.
-- A pass that says what's passed gets the reply that it would without those words, even if it says
-  so twice: `pass me the bread` is plain `pass`. Capitals and periods don't matter there, but
-  `pass (bread)` and `pass the bread's canoe` name the seller.
-- `route` lists the meetings that begin in the next 48 turns, each to its end.
 - On delivery I'm told that the seller isn't where I left her only if she's on another square.
   Where I left her is her square on the turn when I was last passed out of her boat, not counting
   passes that I took back.
+
+### The race
+- With no seed, `--dusk-at` draws a seed, and counts on from it to the first map that can be finished
+  by then. After 999,999 comes 0.
+- If `--dusk-at` is given twice, only its last value is read.
+- The warning about dusk ends every scene that it applies to, but if I'm stranded, I'm told only
+  that. A loaf isn't warned even if Mr. Zosu could only have it on dusk's own turn, or by spending
+  the seller's favor on the way.
+- If only late ways are left, a clue says so, and follows the best of those. A late ending says how
+  late it is, and isn't compared with other trips.
+
+### Commands
+- Undo and clues cost nothing. With no pass to take back, `undo` goes back to turn 0.
+- `hint` and `restart` work for `clue` and `start`. Beginning again asks nothing, and a line whose
+  first word is `s` or `S` only prints "Type `start` in full to begin again, or `pass S` for Mama
+  Senami."
+- A line of commas with no word at all is refused as an unknown command, and doesn't wait a turn.
+- `route` lists the meetings that begin in the next 48 turns, each to its end.
+- Where `trace` stops at a boat that couldn't take me, it says what `pass` would if I'd be in it or
+  its favor would be spent, or else what `wait` would. It says nothing of what lies beyond its last
+  boat.
+- With no letters, or with any other word, such as `BK` or `B.`, `trace` only says how to use it,
+  even if that word comes after I'd be home.
+
+### Naming a boat
+- Any boat may be called a boat or a canoe, but those words alone don't name one. "Boat repairs"
+  always names Mr. Zosu, so `pass Chidi, boat repairs` names two boats.
+- Periods, parentheses and "'s" around a name don't matter, in whichever order they come. With a
+  space between, as in `pass K .`, they're a word that names nobody.
+- `a.`, `(a)` and `a's` aren't bare, so they always name Nurse Amina. After a bare `a`, any word of
+  a cargo counts as that cargo, as in `a smoked boat`, but `seller` and `customer` don't.
+- A pass that says what's passed gets the reply that it would without those words, even if it says
+  so twice: `pass me the bread` is plain `pass`. Capitals and periods don't matter there, but
+  `pass (bread)` and `pass the bread's canoe` name the seller.
+
+### Output and exit codes
 - The map is in color even in a pipe, unless `--plain` or NO_COLOR says otherwise.
 - Getting home, `quit` and the end of the input all exit with 0. A bad argument or unreadable input
   exits with 2, output that couldn't be written with 101, and a closed pipe with 141.
